@@ -1,0 +1,15 @@
+# Notes
+
+## Open questions about the spec
+- **Is the error budget one number for the patch, or one for each hunk?** Each hunk has its own, which covers both readings.
+- **May applied hunks share context?** Yes. Only the stretches that they replace must not overlap. Otherwise two nearby edits that ordinary patching accepts would be rejected with no drift.
+- **Does one hunk's offset move the search for the next, as in GNU patch?** No. Each is looked for around its own position, so an offset is never more than the search distance, and one stray hunk can't drag others after it.
+- **Which of two overlapping hunks wins?** The one whose edit comes first in the sequence. The other is rejected, and isn't moved to its second-best place.
+
+## Rules that must always hold
+1. If my sequence hasn't drifted, I get exactly what ordinary patching gives.
+2. No hunk is applied with more errors than its budget, or further away than my search distance.
+3. A hunk goes to the place with the fewest errors, and to the nearest of those. It's only rejected as unmatched if no place is within its budget.
+4. Applied hunks never overlap.
+5. I get a report on every hunk: its offset and error count, or why it was rejected.
+6. Nothing changes but what the applied hunks report, so a rejected hunk changes nothing.
