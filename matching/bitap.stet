@@ -1,0 +1,131 @@
+// Bitap with errors (Wu and Manber), for patterns of any length and elements that can only be
+// compared.
+//
+// The target is read backward, so that a match is noticed at its start. There's a row of bits for
+// each number of errors. Bit i of row d says that the pattern's last i elements are within d errors
+// of some stretch of the target that begins at the element that was read last.
+//
+// Textbook Bitap looks each element up in a table of masks, which needs a hash. Here the mask is
+// made by comparing, but only where a bit could advance, and only the words of a row that have a
+// bit set are visited. So unless the data is repetitive, the work for an element follows the number
+// of errors allowed, and not the pattern's length.
+
+// A word's lowest bit repeats the highest bit of the word before it, so shifts need no carries.
+const bits_per_word = 63
+
+type Scanner {
+  row_count: Size,
+  word_count: Size,
+  // For each word in turn, its value in every row. A block of words whose highest bits are always
+  // set comes first, since the empty end of the pattern matches anywhere.
+  blocks: List<u64>,
+  live: List<Size>,      // The words that have a bit set in any row, in ascending order.
+  was_live: List<Size>,  // Scratch space.
+}
+
+// Calls `visit` for each start in `first..=last`, from the last to the first, at which the pattern
+// matches with at most `limit` errors. It's given the start and the fewest errors of a match there.
+pub fn each_match<T>(
+  target: [T],
+  pattern: [T],
+  first: Size,
+  last: Size,
+  limit: Size,
+  equal: pure fn(T, T) -> Bool,
+  visit: fn(Size, Size),
+) {
+  require first <= last <= target.size
+
+  var scanner = Scanner.new(pattern.size, limit)
+
+  // No match that starts by `last` can reach further than this.
+  reach = min(last + pattern.size + limit, target.size)
+  for start in reverse first..=reach {
+    if start < reach { scanner.read(pattern, target[start], equal) }
+    if start <= last and scanner.errors(pattern.size) is some(errors) { visit(start, errors) }
+  }
+}
+
+fn Scanner.new(pattern_size: Size, limit: Size) -> Scanner {
+  row_count = limit + 1
+  word_count = pattern_size / bits_per_word + 1
+  var blocks = List.filled((word_count + 1) * row_count, u64(0))
+  blocks[..row_count].fill(1 << bits_per_word)
+
+  // Before anything is read, the only way to match i elements is to delete them all.
+  live = List<Size>.filled_by(min(limit / bits_per_word + 1, word_count), word => word)
+  for word in live {
+    lowest = word * bits_per_word
+    for errors in lowest..row_count {
+      blocks[(word + 1) * row_count + errors] = bits_through(errors - lowest)
+    }
+  }
+
+  Scanner { row_count, word_count, blocks, live, was_live: [] }
+}
+
+// A word with bits 0 to `highest` set, or as many of those as it has.
+fn bits_through(highest: Size) -> u64 { u64.max_value() >> max(bits_per_word - highest, 0) }
+
+fn Scanner.read<T>(edit self, pattern: [T], element: T, equal: pure fn(T, T) -> Bool) {
+  swap(edit @live, edit @was_live)
+  @live.clear()
+  var word = 0
+  for i in 0..@was_live.size {
+    if @was_live[i] < word { continue }
+    word = @was_live[i]
+
+    // A word whose highest bit is set brings the next one to life.
+    loop {
+      bits = @advance(word, pattern, element, equal)
+      if bits != 0 { @live.push(word) }
+      word += 1
+      if bits >> bits_per_word == 0 or word == @word_count { break }
+    }
+  }
+}
+
+// Updates one word of every row, given that the word before it is up to date. Returns its value in
+// the last row, which has every bit that the others have.
+fn Scanner.advance<T>(
+  edit self,
+  word: Size,
+  pattern: [T],
+  element: T,
+  equal: pure fn(T, T) -> Bool,
+) -> u64 {
+  block = (word + 1) * @row_count
+  unmatched = pattern.size - word * bits_per_word
+  var wanted = (@blocks[block + @row_count - 1] <<% 1) & bits_through(unmatched), mask = u64(0)
+  while wanted != 0 {
+    bit = wanted.trailing_zeros()
+    mask |= u64(equal(pattern[unmatched - bit], element)) << bit
+    wanted &= wanted - 1
+  }
+
+  advance_rows(@blocks[block - @row_count..block], edit @blocks[block..block + @row_count], mask)
+}
+
+fn advance_rows(previous_word: [u64], edit rows: [u64], mask: u64) -> u64 {
+  require previous_word.size == rows.size
+
+  var with_an_error = u64(0), updated = u64(0)
+  for errors in 0..rows.size {
+    bits = rows[errors]
+    updated = ((bits <<% 1) & mask) | with_an_error | (previous_word[errors] >> bits_per_word)
+    rows[errors] = updated
+
+    // The next row also gets what an insertion, a substitution and a deletion make of this one.
+    with_an_error = bits | ((bits | updated) <<% 1)
+  }
+
+  updated
+}
+
+// The fewest errors with which the whole pattern matches here, if that's within the limit.
+fn Scanner.errors(self, pattern_size: Size) -> Size? {
+  rows = @blocks[@word_count * @row_count..]
+  whole = u64(1) << (pattern_size % bits_per_word)
+  if rows[rows.size - 1] & whole == 0 { return none }
+  rows.find_where(bits => bits & whole != 0)
+}

@@ -1,0 +1,46 @@
+// Slow and obvious versions of the package's jobs, written from SPEC.md. They call none of its
+// code.
+import random
+
+// With so few letters, matches and ties are common. In a pattern, `wild` equals every letter, which
+// makes equality neither symmetric nor transitive.
+pub type Letter = a | b | c | wild
+
+pub fn fits(wanted: Letter, found: Letter) -> Bool { wanted == :wild or wanted == found }
+
+// The edit distance from the pattern to each prefix of the text, by the prefix's size.
+pub fn prefix_distances(pattern: [Letter], text: [Letter]) -> List<Int> {
+  var row = List.filled_by(text.size + 1, size => size)
+  for wanted in pattern {
+    var next: List<Int> = [row[0] + 1]
+    for j, found in text {
+      next.push(min(row[j] + Int(not fits(wanted, found)), min(row[j + 1], next[j]) + 1))
+    }
+
+    row = next
+  }
+
+  row
+}
+
+// The fewest errors of any match that begins at `start`.
+pub fn errors_at(target: [Letter], pattern: [Letter], start: Size) -> Int {
+  prefix_distances(pattern, target[start..]).min() else panic("there's always the empty prefix")
+}
+
+pub fn random_letters(edit rng: random.Rng, size: Size) -> List<Letter> {
+  List.filled_by(size, _ => Letter.all[rng.below(3)])
+}
+
+// Returns a copy with some random insertions, deletions and substitutions.
+pub fn drifted(edit rng: random.Rng, letters: [Letter], changes: Size) -> List<Letter> {
+  var changed = copy letters
+  for _ in 0..changes {
+    at = rng.below(changed.size + 1)
+    kind = rng.below(3)
+    if kind != 0 and at < changed.size { _ = changed.remove(at) }
+    if kind != 1 { changed.insert(at, Letter.all[rng.below(3)]) }
+  }
+
+  changed
+}
