@@ -44,3 +44,27 @@ pub fn drifted(edit rng: random.Rng, letters: [Letter], changes: Size) -> List<L
 
   changed
 }
+
+// The start and the errors of the best match. Starts are tried from the nearest outward, and a
+// later one has to be strictly better.
+pub fn best_place(
+  target: [Letter],
+  pattern: [Letter],
+  expected: Int,
+  distance: Size,
+  budget: Size,
+) -> (Int, Int)? {
+  var best: (Int, Int)? = none, to_beat = budget + 1
+  for away in 0..=distance {
+    for start in [expected - away, expected + away] {
+      if start < 0 or start > target.size { continue }
+      errors = errors_at(target, pattern, start)
+      if errors < to_beat {
+        best = (start, errors)
+        to_beat = errors
+      }
+    }
+  }
+
+  best
+}
