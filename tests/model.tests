@@ -68,3 +68,23 @@ pub fn best_place(
 
   best
 }
+
+// Tries every way to cut a prefix of the text in three. Returns the errors, start and end of the
+// one with the fewest errors, then the shortest middle, and then the earliest.
+pub fn best_cut(
+  text: [Letter],
+  before: [Letter],
+  remove: [Letter],
+  after: [Letter],
+) -> (Int, Int, Int) {
+  in_after = List.filled_by(text.size + 1, end => errors_at(text, after, end))
+  var cuts = List<(Int, Int, Int)>()
+  for start, in_before in prefix_distances(before, text) {
+    for size, in_remove in prefix_distances(remove, text[start..]) {
+      cuts.push((in_before + in_remove + in_after[start + size], size, start))
+    }
+  }
+
+  (errors, size, start) = cuts.min() else panic("there's always the empty cut")
+  (errors, start, start + size)
+}

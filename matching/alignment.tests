@@ -1,0 +1,34 @@
+import ../tests/model { Letter }
+
+// Puts brackets around what would be removed.
+fn marked(text: Str, before: Str, remove: Str, after: Str, limit: Size) -> Text? {
+  cut = try align(text.bytes, before.bytes, remove.bytes, after.bytes, limit, (a, b) => a == b)
+  "{text[..cut.start]}[{text[cut.start..cut.end]}]{text[cut.end..]}"
+}
+
+test marked {
+  "the cat sat", "the ", "cat", " sat", 0   => "the [cat] sat"
+  "thee cat st", "the ", "cat", " sat", 2   => "thee [cat] st"
+  "thee cat st", "the ", "cat", " sat", 1   => none
+  "the cot sat", "the ", "cat", " sat", 1   => "the [cot] sat"
+  "the cart sat", "the ", "cat", " sat", 1  => "the [cart] sat"
+  "the scats sat", "the ", "cat", " sat", 2 => "the s[cat]s sat"  // What's beside it is kept.
+  "the catt sat", "the ", "cat", " sat", 1  => "the [cat]t sat"
+  "a bad day", "a ", "big ", "bad", 4       => "a []bad day"  // It's gone already.
+  "ca dog", "", "cat", "", 1                => "[ca] dog"
+  "abXcd", "ab", "", "cd", 1                => "ab[]Xcd"
+  "", "a", "b", "c", 3                      => "[]"
+}
+
+test "the alignment is the best of all cuts" (
+  text: List<Letter>,
+  before: List<Letter>,
+  remove: List<Letter>,
+  after: List<Letter>,
+) {
+  (errors, start, end) = model.best_cut(text, before, remove, after)
+  for limit in max(errors - 1, 0)..=errors + 1 {
+    expected: Alignment? = if limit >= errors { Alignment { errors, start, end } } else { none }
+    expect align(text, before, remove, after, limit, model.fits) == expected
+  }
+}
