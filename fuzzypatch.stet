@@ -2,6 +2,9 @@
 
 pub module
 
+import ./matching/alignment
+import ./matching/search
+
 // One edit, described in terms of the sequence that the patch was made for.
 pub data Hunk<T> {
   // The index of the first element to remove, or of the element that an insertion goes in front of.
@@ -10,19 +13,26 @@ pub data Hunk<T> {
   remove: List<T> = [],
   insert: List<T> = [],
   after: List<T> = [],  // The context just after the removed elements.
+  // The most insertions, deletions and substitutions by which the target may differ from before,
+  // remove and after together. Keep it well below their total size, or any place will do.
+  budget: Size,
 }
 
 // What became of a hunk.
 pub type Outcome = applied(Placement) | rejected(Rejection)
 
 pub data Placement {
+  // How much later than expected the match starts, counting from the start of the hunk's context.
+  offset: Int,
+  errors: Size,
   // The hunk's insertion replaced target[start..end].
   start: Size,
   end: Size,
 }
 
 pub type Rejection =
-  | no_match
+  | out_of_range          // No part of the target is within the search distance.
+  | no_match              // Every place within the search distance has more errors than the budget.
   | overlaps(hunk: Size)  // Its edit collides with that of the applied hunk that has this index.
 
 pub data Patched<T> {
@@ -31,29 +41,46 @@ pub data Patched<T> {
   order: List<Size>,  // The indexes of the applied hunks, in the order of their edits in items.
 }
 
-// Returns a patched copy of the target, and what became of each hunk. The hunks may be in any
-// order. `equal` is given an element of a hunk, and then one of the target.
-pub fn apply<T: Copy>(target: [T], hunks: [Hunk<T>], equal: pure fn(T, T) -> Bool) -> Patched<T> {
-  var outcomes = hunks.map(hunk => locate(target, hunk, equal))
+// Returns a patched copy of the target, and what became of each hunk.
+//
+// Each hunk is looked for in the unpatched target, up to `distance` elements either side of its own
+// position, so the hunks may be in any order. `equal` is given an element of a hunk and then one of
+// the target, and needn't be symmetric or transitive, so it can have wildcards.
+pub fn apply<T: Copy>(
+  target: [T],
+  hunks: [Hunk<T>],
+  distance: Size,
+  equal: pure fn(T, T) -> Bool,
+) -> Patched<T> {
+  var outcomes = hunks.map(hunk => locate(target, hunk, distance, equal))
   order = reject_overlaps(edit outcomes, sequence_order(hunks, outcomes))
   Patched { items: splice(target, hunks, outcomes, order), outcomes, order }
 }
 
 // Finds where a hunk belongs, without regard to the other hunks.
-fn locate<T: Copy>(target: [T], hunk: Hunk<T>, equal: pure fn(T, T) -> Bool) -> Outcome {
-  pattern = hunk.before + hunk.remove + hunk.after
+fn locate<T: Copy>(
+  target: [T],
+  hunk: Hunk<T>,
+  distance: Size,
+  equal: pure fn(T, T) -> Bool,
+) -> Outcome {
   expected = hunk.position - hunk.before.size
-  if not occurs_at(target, pattern, expected, equal) { return :rejected(:no_match) }
-  :applied(Placement { start: hunk.position, end: hunk.position + hunk.remove.size })
-}
+  if search.window(target.size, expected, distance) is none { return :rejected(:out_of_range) }
 
-fn occurs_at<T>(target: [T], pattern: [T], start: Int, equal: pure fn(T, T) -> Bool) -> Bool {
-  if start < 0 or start > target.size - pattern.size { return false }
-  for i, element in pattern {
-    if not equal(element, target[start + i]) { return false }
-  }
+  pattern = hunk.before + hunk.remove + hunk.after
+  found = search.best_match(target, pattern, expected, distance, hunk.budget, equal)
+    else return :rejected(:no_match)
 
-  true
+  text = target[found.start..]
+  aligned = alignment.align(text, hunk.before, hunk.remove, hunk.after, found.errors, equal)
+    else panic("a match can be aligned with as few errors as Bitap counted")
+
+  :applied(Placement {
+    offset: found.start - expected,
+    errors: aligned.errors,
+    start: found.start + aligned.start,
+    end: found.start + aligned.end,
+  })
 }
 
 // Returns the hunks' indexes, sorted by where their edits fall. Insertions that drift has brought

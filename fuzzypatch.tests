@@ -1,15 +1,23 @@
-fn hunk(position: Size, before: Str, remove: Str, insert: Str, after: Str) -> Hunk<u8> {
+fn hunk(
+  position: Size,
+  before: Str,
+  remove: Str,
+  insert: Str,
+  after: Str,
+  budget: Size = 0,
+) -> Hunk<u8> {
   Hunk {
     position,
     before: copy before.bytes,
     remove: copy remove.bytes,
     insert: copy insert.bytes,
     after: copy after.bytes,
+    budget,
   }
 }
 
-fn patch(target: Str, hunks: [Hunk<u8>]) -> Patched<u8> {
-  apply(target.bytes, hunks, (a, b) => a == b)
+fn patch(target: Str, hunks: [Hunk<u8>], distance: Size = 0) -> Patched<u8> {
+  apply(target.bytes, hunks, distance, (a, b) => a == b)
 }
 
 fn text(patched: Patched<u8>) -> Text { patched.items.utf8_lossy() }
@@ -60,4 +68,54 @@ test "insertions at one position keep the patch's order" {
 
 test "an empty patch changes nothing" {
   expect patch("abc", []) == Patched { items: copy "abc".bytes, outcomes: [], order: [] }
+}
+
+test "a hunk follows its context, and reports its offset and errors" {
+  cat = hunk(4, "the ", "cat", "dog", " sat", budget: 2)
+  patched = patch("and then the cart sit down", [cat], distance: 9)
+  expect text(patched) == "and then the dog sit down"
+  expect patched.outcomes == [:applied(Placement { offset: 9, errors: 2, start: 13, end: 17 })]
+}
+
+test "an offset is negative if the hunk has moved back" {
+  patched = patch("a cat", [hunk(9, "a ", "c", "b", "at")], distance: 7)
+  expect patched.outcomes == [:applied(Placement { offset: -7, errors: 0, start: 2, end: 3 })]
+}
+
+test "each hunk has its own budget" {
+  hunks = [hunk(0, "", "one", "1", " ", budget: 0), hunk(4, " ", "two", "2", ".", budget: 1)]
+  patched = patch("ome tvo.", hunks)
+  expect text(patched) == "ome 2."
+  expect patched.outcomes[0] == :rejected(:no_match)
+}
+
+test "a hunk that's too far past the end is out of range" {
+  late = hunk(9, "", "", "!", "")
+  expect patch("abc", [late], distance: 5).outcomes == [:rejected(:out_of_range)]
+  expect text(patch("abc", [late], distance: 6)) == "abc!"
+}
+
+test "two hunks that drift onto one place aren't both applied" {
+  hunks = [hunk(9, "<", "cat", "cow", ">"), hunk(1, "<", "cat", "dog", ">")]
+  patched = patch("<cat>", hunks, distance: 9)
+  expect text(patched) == "<dog>"
+  expect patched.outcomes[0] == :rejected(:overlaps(1))
+}
+
+test "insertions that drift together keep their original order" {
+  hunks = [hunk(3, "", "", "2", "cd"), hunk(2, "ab", "", "1", "")]
+  expect text(patch("abcd", hunks, distance: 1)) == "ab12cd"
+}
+
+test "the largest positions, distances and budgets don't overflow" {
+  largest = 1 << 56
+  patched = patch("a cat", [hunk(largest, "a ", "cut", "dog", "", largest)], distance: largest)
+  expect text(patched) == "a dog"
+}
+
+test "the target keeps its own copies of the context, whatever counts as equal" {
+  change = Hunk<Str> { position: 1, before: ["one"], remove: ["two"], insert: ["2"], budget: 0 }
+  lines = "zero\nONE\nTwo\nthree".lines()
+  patched = apply(lines, [change], 1, (a, b) => a.equals_no_case_ascii(b))
+  expect patched.items.join(" ") == "zero ONE 2 three"
 }
