@@ -18,6 +18,28 @@ pub data Hunk<T> {
   budget: Size,
 }
 
+// Describes replacing original[start..end] with `insert`. The hunk has `context` elements on each
+// side, or as many as the original has.
+pub fn Hunk.from_edit<T: Copy>(
+  original: [T],
+  start: Size,
+  end: Size,
+  insert: [T],
+  context: Size,
+  budget: Size,
+) -> Hunk<T> {
+  require start <= end <= original.size
+
+  Hunk {
+    position: start,
+    before: copy original[..start].last_items(context),
+    remove: copy original[start..end],
+    insert: copy insert,
+    after: copy original[end..].first_items(context),
+    budget,
+  }
+}
+
 // What became of a hunk.
 pub type Outcome = applied(Placement) | rejected(Rejection)
 

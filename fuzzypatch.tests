@@ -119,3 +119,9 @@ test "the target keeps its own copies of the context, whatever counts as equal" 
   patched = apply(lines, [change], 1, (a, b) => a.equals_no_case_ascii(b))
   expect patched.items.join(" ") == "zero ONE 2 three"
 }
+
+test "a hunk made from an edit has as much context as there is" {
+  original = "the cat sat".bytes
+  expect Hunk.from_edit(original, 4, 7, "dog".bytes, 2, 1) == hunk(4, "e ", "cat", "dog", " s", 1)
+  expect Hunk.from_edit(original, 4, 7, [], 9, 0) == hunk(4, "the ", "cat", "", " sat")
+}
