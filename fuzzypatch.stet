@@ -57,6 +57,18 @@ pub type Rejection =
   | no_match              // Every place within the search distance has more errors than the budget.
   | overlaps(hunk: Size)  // Its edit collides with that of the applied hunk that has this index.
 
+Outcome is Shown {
+  fn text(self) -> Text {
+    match self {
+      :applied(place) =>
+        "applied at offset {place.offset} with {place.errors.with_noun("error", "errors")}"
+      :rejected(:out_of_range) => "rejected: the target ends before the search window"
+      :rejected(:no_match) => "rejected: no match within its budget"
+      :rejected(:overlaps(hunk)) => "rejected: overlaps hunk {hunk}"
+    }
+  }
+}
+
 pub data Patched<T> {
   items: List<T>,
   outcomes: List<Outcome>,  // There's one for each hunk, in the order that they were given.

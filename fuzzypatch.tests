@@ -125,3 +125,11 @@ test "a hunk made from an edit has as much context as there is" {
   expect Hunk.from_edit(original, 4, 7, "dog".bytes, 2, 1) == hunk(4, "e ", "cat", "dog", " s", 1)
   expect Hunk.from_edit(original, 4, 7, [], 9, 0) == hunk(4, "the ", "cat", "", " sat")
 }
+
+test "an outcome reads as a report" {
+  expect "{Outcome.applied(Placement { offset: -2, errors: 1, start: 0, end: 0 })}"
+    == "applied at offset -2 with 1 error"
+  expect "{Outcome.rejected(:out_of_range)}" == "rejected: the target ends before the search window"
+  expect "{Outcome.rejected(:no_match)}" == "rejected: no match within its budget"
+  expect "{Outcome.rejected(:overlaps(3))}" == "rejected: overlaps hunk 3"
+}
