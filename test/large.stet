@@ -1,0 +1,80 @@
+// Patches large and awkward inputs, checks the results, and prints how long each took.
+import fuzzypatch { Hunk }
+import random
+
+data WrongResult { name: Text }
+
+fn random_bases(seed: u64, size: Size) -> List<u8> {
+  var rng = random.new(seed)
+  List.filled_by(size, _ => "ACGT".bytes[rng.below(4)])
+}
+
+fn check(name: Str, target: [u8], hunks: [Hunk<u8>], distance: Size, expected: [u8]) {
+  started = Clock.monotonic()
+  patched = fuzzypatch.apply(target, hunks, distance, (a, b) => a == b)
+  Console.print("{name}: {(Clock.monotonic() - started).ms()} ms")
+  if patched.items != expected { fail WrongResult { name } }
+}
+
+// Changes the bases at `first` and at every `step` after it.
+fn overwritten(bases: [u8], first: Size, step: Size, base: u8) -> List<u8> {
+  var changed = copy bases
+  for at in first..changed.size by step { changed[at] = base }
+  changed
+}
+
+fn many_hunks(original: [u8]) {
+  var hunks = List<Hunk<u8>>()
+  for at in 50..original.size by 100 {
+    hunks.push(Hunk.from_edit(original, at, at + 1, "x".bytes, 20, 3))
+  }
+
+  hunks.reverse()
+
+  shifted = random_bases(2, 300) + original
+  mutated = overwritten(shifted, 45, 100, '-')
+  check("100,000 hunks, no drift", original, hunks, 500, overwritten(original, 50, 100, 'x'))
+  check("100,000 hunks, moved by 300", shifted, hunks, 500, overwritten(shifted, 350, 100, 'x'))
+  check(
+    "100,000 hunks, moved and mutated",
+    mutated,
+    hunks,
+    500,
+    overwritten(mutated, 350, 100, 'x'),
+  )
+}
+
+fn wide_search(original: [u8]) {
+  at = original.size - 100
+  hunk = Hunk { ..Hunk.from_edit(original, at, at + 1, "x".bytes, 30, 4), position: 30 }
+  target = overwritten(original, at - 5, original.size, '-')
+  expected = overwritten(target, at, target.size, 'x')
+  check("one hunk, searched for in all 10 million", target, [hunk], target.size, expected)
+}
+
+fn long_hunk(original: [u8]) {
+  hunk = Hunk.from_edit(original, 1000, 1_001_000, "x".bytes, 20, 1000)
+  target = overwritten(original[77..], 5000, 20_000, '-')
+  expected = target[..923] + "x".bytes + target[1_000_923..]
+  check("a hunk of a million, with 50 errors", target, [hunk], 1000, expected)
+
+  stranger = Hunk.from_edit(random_bases(3, 10_000), 0, 10_000, [], 0, 1000)
+  check("a hunk of 10,000 that misses a budget of 1,000", original, [stranger], 1000, original)
+}
+
+// Every element of the window has to be compared with every element of the hunk.
+fn repetitive_data() {
+  target = List.filled(100_000, u8('A'))
+  hunk = Hunk { position: 500, remove: "C".bytes + target[..999], budget: 1 }
+
+  // The C counts as deleted and not as substituted, since that removes less.
+  check("a hunk of 1,000 in a run of 100,000", target, [hunk], target.size, target[999..])
+}
+
+fn main() {
+  original = random_bases(1, 10_000_000)
+  many_hunks(original)
+  wide_search(original)
+  long_hunk(original)
+  repetitive_data()
+}
