@@ -6,12 +6,15 @@
 // of some stretch of the target that begins at the element that was read last.
 //
 // Textbook Bitap looks each element up in a table of masks, which needs a hash. Here the mask is
-// made by comparing, but only where a bit could advance, and only the words of a row that have a
-// bit set are visited. So unless the data is repetitive, the work for an element follows the number
-// of errors allowed, and not the pattern's length.
+// made by comparing, but only up to the highest bit that's set, and only the words of a row that
+// have a bit set are visited. So unless the data is repetitive, the work for an element follows the
+// number of errors allowed, and not the pattern's length.
 
 // A word's lowest bit repeats the highest bit of the word before it, so shifts need no carries.
 const bits_per_word = 63
+
+// Comparing in whole groups wastes a few comparisons, but makes the loop's branches predictable.
+const group_size = 8
 
 type Scanner {
   row_count: Size,
@@ -67,27 +70,40 @@ fn Scanner.new(pattern_size: Size, limit: Size) -> Scanner {
 // A word with bits 0 to `highest` set, or as many of those as it has.
 fn bits_through(highest: Size) -> u64 { u64.max_value() >> max(bits_per_word - highest, 0) }
 
-fn Scanner.read<T>(edit self, pattern: [T], element: T, equal: pure fn(T, T) -> Bool) {
+inline fn Scanner.read<T>(edit self, pattern: [T], element: T, equal: pure fn(T, T) -> Bool) {
+  // Away from a match, this is usually the only word that's live.
+  bits = @advance(0, pattern, element, equal)
+  if @live.size > 1 or @spills(0, bits) { @advance_later_words(bits, pattern, element, equal) }
+}
+
+// Whether a word that has these bits brings the next one to life.
+fn Scanner.spills(self, word: Size, bits: u64) -> Bool {
+  bits >> bits_per_word != 0 and word + 1 < @word_count
+}
+
+fn Scanner.advance_later_words<T>(
+  edit self,
+  first_bits: u64,
+  pattern: [T],
+  element: T,
+  equal: pure fn(T, T) -> Bool,
+) {
   swap(edit @live, edit @was_live)
   @live.clear()
-  var word = 0
-  for i in 0..@was_live.size {
-    if @was_live[i] < word { continue }
-    word = @was_live[i]
+  @live.push(0)
 
-    // A word whose highest bit is set brings the next one to life.
-    loop {
-      bits = @advance(word, pattern, element, equal)
-      if bits != 0 { @live.push(word) }
-      word += 1
-      if bits >> bits_per_word == 0 or word == @word_count { break }
-    }
+  var word = 0, bits = first_bits, waiting = 1
+  while @spills(word, bits) or waiting < @was_live.size {
+    word = if @spills(word, bits) { word + 1 } else { @was_live[waiting] }
+    if @was_live.get(waiting) == word { waiting += 1 }
+    bits = @advance(word, pattern, element, equal)
+    if bits != 0 { @live.push(word) }
   }
 }
 
 // Updates one word of every row, given that the word before it is up to date. Returns its value in
 // the last row, which has every bit that the others have.
-fn Scanner.advance<T>(
+inline fn Scanner.advance<T>(
   edit self,
   word: Size,
   pattern: [T],
@@ -95,15 +111,34 @@ fn Scanner.advance<T>(
   equal: pure fn(T, T) -> Bool,
 ) -> u64 {
   block = (word + 1) * @row_count
-  unmatched = pattern.size - word * bits_per_word
-  var wanted = (@blocks[block + @row_count - 1] <<% 1) & bits_through(unmatched), mask = u64(0)
-  while wanted != 0 {
-    bit = wanted.trailing_zeros()
-    mask |= u64(equal(pattern[unmatched - bit], element)) << bit
-    wanted &= wanted - 1
+  unmatched = pattern[..pattern.size - word * bits_per_word]
+  mask = compare_last(unmatched, @blocks[block + @row_count - 1].bit_width(), element, equal)
+  advance_rows(@blocks[block - @row_count..block], edit @blocks[block..block + @row_count], mask)
+}
+
+// Bit i says whether the element matches the pattern's last element but i. It's right for the first
+// `count` bits, and any of the others may be left clear.
+inline fn compare_last<T>(
+  pattern: [T],
+  count: Size,
+  element: T,
+  equal: pure fn(T, T) -> Bool,
+) -> u64 {
+  needed = min(count, pattern.size)
+  var mask = u64(0), done = 0
+  while done < needed and done + group_size <= pattern.size {
+    group = pattern[pattern.size - done - group_size..pattern.size - done]
+    var bits = u64(0)
+    for i in 0..group_size { bits |= u64(equal(group[group_size - 1 - i], element)) << i }
+    mask |= bits << done
+    done += group_size
   }
 
-  advance_rows(@blocks[block - @row_count..block], edit @blocks[block..block + @row_count], mask)
+  for i in done..needed {
+    mask |= u64(equal(pattern[pattern.size - 1 - i], element)) << i
+  }
+
+  mask
 }
 
 fn advance_rows(previous_word: [u64], edit rows: [u64], mask: u64) -> u64 {
@@ -112,7 +147,7 @@ fn advance_rows(previous_word: [u64], edit rows: [u64], mask: u64) -> u64 {
   var with_an_error = u64(0), updated = u64(0)
   for errors in 0..rows.size {
     bits = rows[errors]
-    updated = ((bits <<% 1) & mask) | with_an_error | (previous_word[errors] >> bits_per_word)
+    updated = ((bits & mask) <<% 1) | with_an_error | (previous_word[errors] >> bits_per_word)
     rows[errors] = updated
 
     // The next row also gets what an insertion, a substitution and a deletion make of this one.

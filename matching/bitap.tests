@@ -42,7 +42,7 @@ test "several partial matches of a long pattern can be under way at once" {
   expect_model_matches(model.drifted(edit rng, repeats, 3), repeats[..270], 0, 8, 3)
 }
 
-test "a long pattern takes only a few comparisons for each element" {
+test "a long pattern keeps only a few words and bits live" {
   var rng = random.new(1)
   target = List.filled_by(3000, _ => rng.below(1000))
   pattern = target[1000..2000]
@@ -50,7 +50,6 @@ test "a long pattern takes only a few comparisons for each element" {
   for element in reverse target {
     scanner.read(pattern, element, (a, b) => a == b)
 
-    // A comparison is made for each bit of the last row, and for no other.
     expect scanner.live.size <= 3
     expect scanner.live.sum(word => scanner.blocks[(word + 1) * 3 + 2].count_ones()) <= 12
   }

@@ -3,8 +3,8 @@
 import ./bitap
 
 // Each new attempt allows this many times the distance or the errors of the last. So an easy hunk
-// is cheap however generous its limits are, and the attempts that fail add only a third to a hard
-// one.
+// is cheap however generous its limits are, and a hard one costs only a small multiple of one
+// attempt.
 const growth = 4
 
 // A narrower search than this would save too little to pay for setting it up.
