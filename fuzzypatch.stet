@@ -2,7 +2,7 @@
 
 pub module
 
-import ./matching/alignment
+import ./matching/alignment { Alignment }
 import ./matching/search
 
 // One edit, described in terms of the sequence that the patch was made for.
@@ -105,16 +105,11 @@ fn locate<T: Copy>(
   found = search.best_match(target, pattern, expected, distance, hunk.budget, equal)
     else return :rejected(:no_match)
 
-  text = target[found.start..]
-  aligned = alignment.align(text, hunk.before, hunk.remove, hunk.after, found.errors, equal)
-    else panic("a match can be aligned with as few errors as Bitap counted")
+  Alignment { errors, start, end } = alignment.align(
+    target, found.start, hunk.before, hunk.remove, hunk.after, found.errors, equal,
+  ) else panic("a match can be aligned with as few errors as Bitap counted")
 
-  :applied(Placement {
-    offset: found.start - expected,
-    errors: aligned.errors,
-    start: found.start + aligned.start,
-    end: found.start + aligned.end,
-  })
+  :applied(Placement { offset: found.start - expected, errors, start, end })
 }
 
 // Returns the hunks' indexes, sorted by where their edits fall. Insertions that drift has brought

@@ -7,40 +7,52 @@
 // there's nothing to trace back.
 
 // A way to line a hunk up with the text, in which text[start..end] stands for its removed elements.
-// While the table is being filled, a bound that the path hasn't reached yet is 0.
+// While the table is being filled, both bounds stop at the last cut that the path has passed.
 pub data Alignment { errors: Size, start: Size, end: Size }
 
 // The band's cells are for the columns from `first` on. One that no path reaches is none.
 type Band { first: Int, cells: List<Alignment?> }
 
-// Lines up before, remove and after with a prefix of the text, or returns none if that takes more
-// than `limit` errors. Of the alignments with the fewest errors, it returns the one that removes
-// least, since the text's other elements may be someone else's work, and then the earliest.
+// Lines up before, remove and after with a stretch that begins at `from`, or returns none if that
+// takes more than `limit` errors. Of the alignments with the fewest errors, it returns the one that
+// removes least, since the text's other elements may be someone else's work, and then the latest.
 pub fn align<T>(
   text: [T],
+  from: Size,
   before: [T],
   remove: [T],
   after: [T],
   limit: Size,
   equal: pure fn(T, T) -> Bool,
 ) -> Alignment? {
-  var band = Band { first: -limit, cells: List.filled(2 * limit + 1, none) }
-  band.cells[limit] = Alignment { errors: 0, start: 0, end: 0 }
+  require from <= text.size
+
+  var band = Band { first: from - limit, cells: List.filled(2 * limit + 1, none) }
+  band.cells[limit] = Alignment { errors: 0, start: from, end: from }
 
   band.cross(text, before, equal)
-  for i, edit cell in band.cells {
-    if edit cell is some(path) { path.start = band.first + i }
-  }
-
+  band.cut(:start)
   band.cross(text, remove, equal)
-  for i, edit cell in band.cells {
-    if edit cell is some(path) { path.end = band.first + i }
-  }
-
+  band.cut(:end)
   band.cross(text, after, equal)
   var best: Alignment? = none
   for cell in band.cells { best = better(best, cell) }
   if best is some(path) and path.errors <= limit { path } else { none }
+}
+
+type Bound = start | end
+
+// Notes that each path has reached a bound of the removed elements, at the column where it is now.
+fn Band.cut(edit self, bound: Bound) {
+  for i in 0..@cells.size {
+    path = @cells[i] else continue
+    column = @first + i
+    @cells[i] = Alignment {
+      ..path,
+      start: if bound == :start { column } else { path.start },
+      end: column,
+    }
+  }
 }
 
 // Extends every path through one piece of the hunk.
@@ -87,5 +99,6 @@ fn better(a: Alignment?, b: Alignment?) -> Alignment? {
   if first.rank() <= second.rank() { a } else { b }
 }
 
-// Paths that meet in a cell go on in the same way, so this also ranks those whose end is still 0.
-fn Alignment.rank(self) -> (Int, Int, Int) { (@errors, @end - @start, @start) }
+// Paths that meet in a cell go on in the same way, so this also ranks those that aren't finished.
+// Among the removed elements, the one that started latest will remove least.
+fn Alignment.rank(self) -> (Int, Int, Int) { (@errors, @end - @start, -@start) }

@@ -2,7 +2,7 @@ import ../tests/model { Letter }
 
 // Puts brackets around what would be removed.
 fn marked(text: Str, before: Str, remove: Str, after: Str, limit: Size) -> Text? {
-  cut = try align(text.bytes, before.bytes, remove.bytes, after.bytes, limit, (a, b) => a == b)
+  cut = try align(text.bytes, 0, before.bytes, remove.bytes, after.bytes, limit, (a, b) => a == b)
   "{text[..cut.start]}[{text[cut.start..cut.end]}]{text[cut.end..]}"
 }
 
@@ -16,7 +16,8 @@ test marked {
   "the catt sat", "the ", "cat", " sat", 1  => "the [cat]t sat"
   "a bad day", "a ", "big ", "bad", 4       => "a []bad day"  // It's gone already.
   "ca dog", "", "cat", "", 1                => "[ca] dog"
-  "abXcd", "ab", "", "cd", 1                => "ab[]Xcd"
+  "abXcd", "ab", "", "cd", 1                => "abX[]cd"
+  "aXcd", "ab", "", "", 1                   => "aX[]cd"  // A changed element still counts as context.
   "", "a", "b", "c", 3                      => "[]"
 }
 
@@ -29,6 +30,6 @@ test "the alignment is the best of all cuts" (
   (errors, start, end) = model.best_cut(text, before, remove, after)
   for limit in max(errors - 1, 0)..=errors + 1 {
     expected: Alignment? = if limit >= errors { Alignment { errors, start, end } } else { none }
-    expect align(text, before, remove, after, limit, model.fits) == expected
+    expect align(text, 0, before, remove, after, limit, model.fits) == expected
   }
 }

@@ -70,7 +70,7 @@ pub fn best_place(
 }
 
 // Tries every way to cut a prefix of the text in three. Returns the errors, start and end of the
-// one with the fewest errors, then the shortest middle, and then the earliest.
+// one with the fewest errors, then the shortest middle, and then the latest.
 pub fn best_cut(
   text: [Letter],
   before: [Letter],
@@ -81,10 +81,10 @@ pub fn best_cut(
   var cuts = List<(Int, Int, Int)>()
   for start, in_before in prefix_distances(before, text) {
     for size, in_remove in prefix_distances(remove, text[start..]) {
-      cuts.push((in_before + in_remove + in_after[start + size], size, start))
+      cuts.push((in_before + in_remove + in_after[start + size], size, -start))
     }
   }
 
-  (errors, size, start) = cuts.min() else panic("there's always the empty cut")
-  (errors, start, start + size)
+  (errors, size, minus_start) = cuts.min() else panic("there's always the empty cut")
+  (errors, -minus_start, size - minus_start)
 }
