@@ -2,7 +2,7 @@
 
 pub module
 
-import ./matching/alignment { Alignment }
+import ./matching/alignment { Alignment, Pieces }
 import ./matching/search
 
 // One edit, described in terms of the sequence that the patch was made for.
@@ -86,6 +86,12 @@ pub fn apply<T: Copy>(
   distance: Size,
   equal: pure fn(T, T) -> Bool,
 ) -> Patched<T> {
+  // Every hunk is reported, and none is applied beyond its limits.
+  claim result.outcomes.size == hunks.size
+  claim every i, outcome in result.outcomes {
+    if outcome is :applied(place) { is_within_limits(place, target, hunks[i], distance, equal) }
+  }
+
   var outcomes = hunks.map(hunk => locate(target, hunk, distance, equal))
   order = reject_overlaps(edit outcomes, sequence_order(hunks, outcomes))
   Patched { items: splice(target, hunks, outcomes, order), outcomes, order }
@@ -98,6 +104,8 @@ fn locate<T: Copy>(
   distance: Size,
   equal: pure fn(T, T) -> Bool,
 ) -> Outcome {
+  claim if result is :applied(place) { is_within_limits(place, target, hunk, distance, equal) }
+
   expected = hunk.position - hunk.before.size
   if search.window(target.size, expected, distance) is none { return :rejected(:out_of_range) }
 
@@ -105,8 +113,9 @@ fn locate<T: Copy>(
   found = search.best_match(target, pattern, expected, distance, hunk.budget, equal)
     else return :rejected(:no_match)
 
+  pieces = Pieces<T> { before: hunk.before, remove: hunk.remove, after: hunk.after }
   Alignment { errors, start, end } = alignment.align(
-    target, found.start, hunk.before, hunk.remove, hunk.after, found.errors, equal,
+    target, found.start, pieces, found.errors, equal,
   ) else panic("a match can be aligned with as few errors as Bitap counted")
 
   :applied(Placement { offset: found.start - expected, errors, start, end })
@@ -152,4 +161,23 @@ fn splice<T: Copy>(target: [T], hunks: [Hunk<T>], outcomes: [Outcome], order: [S
 
   items.extend(target[copied..])
   items
+}
+
+// The claims above are written in terms of these definitions, which are never compiled.
+
+// The hunk is within the search distance, and really does match there with no more errors than are
+// reported, which are within its budget.
+pub spec fn is_within_limits<T>(
+  place: Placement,
+  target: [T],
+  hunk: Hunk<T>,
+  distance: Size,
+  equal: pure fn(T, T) -> Bool,
+) -> Bool {
+  from = hunk.position - hunk.before.size + place.offset
+  pieces = Pieces<T> { before: hunk.before, remove: hunk.remove, after: hunk.after }
+  cuts = Alignment { errors: place.errors, start: place.start, end: place.end }
+  place.offset.abs() <= distance
+    and place.errors <= hunk.budget
+    and cuts.fits(target, from, pieces, equal)
 }

@@ -6,6 +6,11 @@
 // errors allow. Each cell remembers where its best path entered and left the removed elements, so
 // there's nothing to trace back.
 
+part proofs/alignment
+
+// The parts of a hunk that are expected in the text, one after another.
+pub data Pieces<T> { before: [T], remove: [T], after: [T] }
+
 // A way to line a hunk up with the text, in which text[start..end] stands for its removed elements.
 // While the table is being filled, both bounds stop at the last cut that the path has passed.
 pub data Alignment { errors: Size, start: Size, end: Size }
@@ -13,30 +18,40 @@ pub data Alignment { errors: Size, start: Size, end: Size }
 // The band's cells are for the columns from `first` on. One that no path reaches is none.
 type Band { first: Int, cells: List<Alignment?> }
 
-// Lines up before, remove and after with a stretch that begins at `from`, or returns none if that
+// Lines the pieces up with a stretch of the text that begins at `from`, or returns none if that
 // takes more than `limit` errors. Of the alignments with the fewest errors, it returns the one that
 // removes least, since the text's other elements may be someone else's work, and then the latest.
 pub fn align<T>(
   text: [T],
   from: Size,
-  before: [T],
-  remove: [T],
-  after: [T],
+  pieces: Pieces<T>,
   limit: Size,
   equal: pure fn(T, T) -> Bool,
 ) -> Alignment? {
   require from <= text.size
+  claim if result is some(path) {
+    path.errors <= limit and path.fits(text, from, pieces, equal)
+  }
 
   var band = Band { first: from - limit, cells: List.filled(2 * limit + 1, none) }
   band.cells[limit] = Alignment { errors: 0, start: from, end: from }
 
-  band.cross(text, before, equal)
+  band.cross(text, pieces.before, equal)
   band.cut(:start)
-  band.cross(text, remove, equal)
+  band.cross(text, pieces.remove, equal)
   band.cut(:end)
-  band.cross(text, after, equal)
+  band.cross(text, pieces.after, equal)
+  prove every i, cell in band.cells {
+    if cell is some(path) { path.fits_until(band.first + i, text, from, pieces, equal) }
+  }
+
   var best: Alignment? = none
-  for cell in band.cells { best = better(best, cell) }
+  for cell in band.cells {
+    invariant if best is some(path) { path.fits(text, from, pieces, equal) }
+
+    best = better(best, cell)
+  }
+
   if best is some(path) and path.errors <= limit { path } else { none }
 }
 
@@ -44,6 +59,16 @@ type Bound = start | end
 
 // Notes that each path has reached a bound of the removed elements, at the column where it is now.
 fn Band.cut(edit self, bound: Bound) {
+  claim @first == old @first and @cells.size == old @cells.size
+  claim every i, cell in @cells {
+    if cell is some(path) {
+      (old @cells)[i] is some(was)
+        and path.errors == was.errors
+        and path.end == @first + i
+        and path.start == if bound == :start { path.end } else { was.start }
+    }
+  }
+
   for i in 0..@cells.size {
     path = @cells[i] else continue
     column = @first + i
@@ -57,15 +82,37 @@ fn Band.cut(edit self, bound: Bound) {
 
 // Extends every path through one piece of the hunk.
 fn Band.cross<T>(edit self, text: [T], piece: [T], equal: pure fn(T, T) -> Bool) {
+  proved require @is_at_cut(text.size)
+  claim @follows(old self, piece, text, equal)
+
+  spec origin = self
+  prove origin.follows(origin, piece[..0], text, equal)
   @insert(text.size)
-  for element in piece {
+  proof insertions_are_counted(origin, origin, self, piece[..0], text, equal, @cells.size)
+  for done, element in piece {
+    invariant @follows(origin, piece[..done], text, equal)
+
+    spec above = self
     @consume(text, element, equal)
+    proof element_is_counted(origin, above, self, piece[..done + 1], text, equal)
+    spec consumed = self
     @insert(text.size)
+    proof insertions_are_counted(
+      origin,
+      consumed,
+      self,
+      piece[..done + 1],
+      text,
+      equal,
+      @cells.size,
+    )
   }
 }
 
 // Moves down a row, by matching, substituting or deleting an element of the hunk.
 fn Band.consume<T>(edit self, text: [T], element: T, equal: pure fn(T, T) -> Bool) {
+  claim @is_row_below(old self, element, text, equal)
+
   for i in 0..@cells.size {
     paired = if text.get(@first + i) is some(found) {
       with_errors(@cells[i], Int(not equal(element, found)))
@@ -82,6 +129,8 @@ fn Band.consume<T>(edit self, text: [T], element: T, equal: pure fn(T, T) -> Boo
 
 // Lets paths move along the row, over elements that were inserted in the text.
 fn Band.insert(edit self, text_size: Size) {
+  claim @is_with_insertions(old self, text_size)
+
   for i in 1..@cells.size {
     if @first + i > text_size { break }
     @cells[i] = better(@cells[i], with_errors(@cells[i - 1], 1))
@@ -102,3 +151,47 @@ fn better(a: Alignment?, b: Alignment?) -> Alignment? {
 // Paths that meet in a cell go on in the same way, so this also ranks those that aren't finished.
 // Among the removed elements, the one that started latest will remove least.
 fn Alignment.rank(self) -> (Int, Int, Int) { (@errors, @end - @start, -@start) }
+
+// The claims above are written in terms of these definitions, which are never compiled.
+
+// The fewest insertions, deletions and substitutions that turn the pattern into the text.
+pub spec fn edit_distance<T>(pattern: [T], text: [T], equal: pure fn(T, T) -> Bool) -> Int {
+  decreases pattern.size + text.size
+  claim result >= (pattern.size - text.size).abs()
+
+  if pattern.is_empty() or text.is_empty() { return pattern.size + text.size }
+  p = pattern.size - 1
+  t = text.size - 1
+  paired = edit_distance(pattern[..p], text[..t], equal)
+    + if equal(pattern[p], text[t]) { 0 } else { 1 }
+  deleted = edit_distance(pattern[..p], text, equal) + 1
+  inserted = edit_distance(pattern, text[..t], equal) + 1
+  min(paired, min(deleted, inserted))
+}
+
+// With no more than this alignment's errors in all, before turns into text[from..start], remove
+// into text[start..end], and after into some stretch that follows.
+pub spec fn Alignment.fits<T>(
+  self,
+  text: [T],
+  from: Int,
+  pieces: Pieces<T>,
+  equal: pure fn(T, T) -> Bool,
+) -> Bool {
+  any until in @end..=text.size { @fits_until(until, text, from, pieces, equal) }
+}
+
+pub spec fn Alignment.fits_until<T>(
+  self,
+  until: Int,
+  text: [T],
+  from: Int,
+  pieces: Pieces<T>,
+  equal: pure fn(T, T) -> Bool,
+) -> Bool {
+  0 <= from <= @start <= @end <= until <= text.size
+    and edit_distance(pieces.before, text[from..@start], equal)
+        + edit_distance(pieces.remove, text[@start..@end], equal)
+        + edit_distance(pieces.after, text[@end..until], equal)
+      <= @errors
+}

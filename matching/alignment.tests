@@ -2,7 +2,8 @@ import ../tests/model { Letter }
 
 // Puts brackets around what would be removed.
 fn marked(text: Str, before: Str, remove: Str, after: Str, limit: Size) -> Text? {
-  cut = try align(text.bytes, 0, before.bytes, remove.bytes, after.bytes, limit, (a, b) => a == b)
+  pieces = Pieces { before: before.bytes, remove: remove.bytes, after: after.bytes }
+  cut = try align(text.bytes, 0, pieces, limit, (a, b) => a == b)
   "{text[..cut.start]}[{text[cut.start..cut.end]}]{text[cut.end..]}"
 }
 
@@ -30,6 +31,6 @@ test "the alignment is the best of all cuts" (
   (errors, start, end) = model.best_cut(text, before, remove, after)
   for limit in max(errors - 1, 0)..=errors + 1 {
     expected: Alignment? = if limit >= errors { Alignment { errors, start, end } } else { none }
-    expect align(text, 0, before, remove, after, limit, model.fits) == expected
+    expect align(text, 0, Pieces { before, remove, after }, limit, model.fits) == expected
   }
 }

@@ -31,6 +31,10 @@ pub fn best_match<T>(
   budget: Size,
   equal: pure fn(T, T) -> Bool,
 ) -> Match? {
+  claim if result is some(best) {
+    best.errors <= budget and (best.start - expected).abs() <= distance
+  }
+
   if occurs_at(target, pattern, expected, equal) { return Match { start: expected, errors: 0 } }
 
   // Nothing further away can beat an exact match, so the search for one works outward.
@@ -70,9 +74,17 @@ fn scan<T>(
   limit: Size,
   equal: pure fn(T, T) -> Bool,
 ) -> Match? {
+  claim if result is some(best) {
+    best.errors <= limit and (best.start - expected).abs() <= distance
+  }
+
   starts = try window(target.size, expected, distance)
   var best: Match? = none
   bitap.each_match(target, pattern, starts.first, starts.last, limit, equal, (start, errors) => {
+    invariant if best is some(leader) {
+      leader.errors <= limit and starts.first <= leader.start <= starts.last
+    }
+
     found = Match { start, errors }
     if best is some(leader) and leader.rank(expected) < found.rank(expected) { return }
     best = found

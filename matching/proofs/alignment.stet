@@ -1,0 +1,138 @@
+// Shows that no path in the band undercounts its errors.
+
+part of alignment
+
+// Every path has just been cut, at its own column.
+spec fn Band.is_at_cut(self, text_size: Int) -> Bool {
+  every i, cell in @cells {
+    if cell is some(path) { path.end == @first + i <= text_size }
+  }
+}
+
+// The path continues the one that was in `origin` at its last cut, and has paid for getting from
+// there through the piece to this column.
+spec fn continues<T>(
+  path: Alignment,
+  column: Int,
+  origin: Band,
+  piece: [T],
+  text: [T],
+  equal: pure fn(T, T) -> Bool,
+) -> Bool {
+  path.end <= column <= text.size
+    and 0 <= path.end - origin.first < origin.cells.size
+    and origin.cells[path.end - origin.first] is some(source)
+    and source.start == path.start
+    and source.errors + edit_distance(piece, text[path.end..column], equal) <= path.errors
+}
+
+spec fn Band.follows<T>(
+  self,
+  origin: Band,
+  piece: [T],
+  text: [T],
+  equal: pure fn(T, T) -> Bool,
+) -> Bool {
+  every i, cell in @cells {
+    if cell is some(path) { continues(path, @first + i, origin, piece, text, equal) }
+  }
+}
+
+// The path is the one in the cell, with more errors.
+spec fn extends(path: Alignment, cell: Alignment?, more: Int) -> Bool {
+  cell is some(was)
+    and path.start == was.start
+    and path.end == was.end
+    and path.errors == was.errors + more
+}
+
+spec fn Band.is_row_below<T>(
+  self,
+  above: Band,
+  element: T,
+  text: [T],
+  equal: pure fn(T, T) -> Bool,
+) -> Bool {
+  @first == above.first + 1 and @cells.size == above.cells.size and every i, cell in @cells {
+    if cell is some(path) {
+      (0 <= above.first + i < text.size
+          and extends(
+            path,
+            above.cells[i],
+            if equal(element, text[above.first + i]) { 0 } else { 1 },
+          ))
+        or (i + 1 < @cells.size and extends(path, above.cells[i + 1], 1))
+    }
+  }
+}
+
+spec fn Band.is_with_insertions(self, without: Band, text_size: Int) -> Bool {
+  @first == without.first and @cells.size == without.cells.size and every i, cell in @cells {
+    if cell is some(path) {
+      cell == without.cells[i]
+        or (i > 0 and @first + i <= text_size and extends(path, @cells[i - 1], 1))
+    }
+  }
+}
+
+proof fn element_is_counted<T>(
+  origin: Band,
+  above: Band,
+  below: Band,
+  piece: [T],
+  text: [T],
+  equal: pure fn(T, T) -> Bool,
+) {
+  require piece.size > 0
+  require above.follows(origin, piece[..piece.size - 1], text, equal)
+  require below.is_row_below(above, piece[piece.size - 1], text, equal)
+  claim below.follows(origin, piece, text, equal)
+
+  prove every i, cell in below.cells {
+    if cell is some(path) { continues(path, below.first + i, origin, piece, text, equal) }
+  } by {
+    if cell is some(path) { last_step(piece, text, path.end, below.first + i, equal) }
+  }
+}
+
+proof fn insertions_are_counted<T>(
+  origin: Band,
+  without: Band,
+  band: Band,
+  piece: [T],
+  text: [T],
+  equal: pure fn(T, T) -> Bool,
+  count: Int,
+) {
+  require 0 <= count <= band.cells.size
+  require without.follows(origin, piece, text, equal)
+  require band.is_with_insertions(without, text.size)
+  claim every i in 0..count {
+    if band.cells[i] is some(path) { continues(path, band.first + i, origin, piece, text, equal) }
+  }
+
+  if count == 0 { return }
+  insertions_are_counted(origin, without, band, piece, text, equal, count - 1)
+  if band.cells[count - 1] is some(path) {
+    last_step(piece, text, path.end, band.first + count - 1, equal)
+  }
+}
+
+// The three ways into a cell of the table.
+proof fn last_step<T>(piece: [T], text: [T], from: Int, to: Int, equal: pure fn(T, T) -> Bool) {
+  claim if 0 <= from < to <= text.size {
+    edit_distance(piece, text[from..to], equal)
+      <= edit_distance(piece, text[from..to - 1], equal) + 1
+  }
+
+  claim if 0 <= from <= to <= text.size and piece.size > 0 {
+    edit_distance(piece, text[from..to], equal)
+      <= edit_distance(piece[..piece.size - 1], text[from..to], equal) + 1
+  }
+
+  claim if 0 <= from < to <= text.size and piece.size > 0 {
+    edit_distance(piece, text[from..to], equal)
+      <= edit_distance(piece[..piece.size - 1], text[from..to - 1], equal)
+        + if equal(piece[piece.size - 1], text[to - 1]) { 0 } else { 1 }
+  }
+}
