@@ -2,6 +2,8 @@
 
 pub module
 
+part parts/edits
+
 import ./matching/alignment { Alignment, Pieces }
 import ./matching/search
 
@@ -92,6 +94,20 @@ pub fn apply<T: Copy>(
     if outcome is :applied(place) { is_within_limits(place, target, hunks[i], distance, equal) }
   }
 
+  // Applied hunks never overlap.
+  claim every i, a in result.outcomes {
+    every j, b in result.outcomes {
+      if i != j and a is :applied(one) and b is :applied(other) {
+        one.end <= other.start or other.end <= one.start
+      }
+    }
+  }
+
+  // The target is changed only as the applied hunks report.
+  claim lists_the_applied(result.order, result.outcomes)
+    and are_apart(result.order, result.outcomes)
+  claim identical(result.items, spliced(target, hunks, result.outcomes, result.order, target.size))
+
   var outcomes = hunks.map(hunk => locate(target, hunk, distance, equal))
   order = reject_overlaps(edit outcomes, sequence_order(hunks, outcomes))
   Patched { items: splice(target, hunks, outcomes, order), outcomes, order }
@@ -121,48 +137,6 @@ fn locate<T: Copy>(
   :applied(Placement { offset: found.start - expected, errors, start, end })
 }
 
-// Returns the hunks' indexes, sorted by where their edits fall. Insertions that drift has brought
-// together keep their original order, and since the sort is stable, other ties keep the patch's.
-fn sequence_order<T>(hunks: [Hunk<T>], outcomes: [Outcome]) -> List<Size> {
-  var order = List<Size>.filled_by(hunks.size, index => index)
-  order.sort_by(index => match outcomes[index] {
-    :applied(place) => (place.start, place.end, hunks[index].position)
-    :rejected(_) => (0, 0, 0)
-  })
-
-  order
-}
-
-// Goes through the hunks in the given order, and rejects each whose edit starts before the last one
-// that was kept has ended. Returns the ones that are kept.
-fn reject_overlaps(edit outcomes: [Outcome], order: [Size]) -> List<Size> {
-  var kept = List<Size>(), free_from = 0
-  for index in order {
-    :applied(place) = outcomes[index] else continue
-    if place.start < free_from {
-      outcomes[index] = :rejected(:overlaps(kept[kept.size - 1]))
-    } else {
-      kept.push(index)
-      free_from = place.end
-    }
-  }
-
-  kept
-}
-
-fn splice<T: Copy>(target: [T], hunks: [Hunk<T>], outcomes: [Outcome], order: [Size]) -> List<T> {
-  var items = List<T>(), copied = 0
-  for index in order {
-    :applied(place) = outcomes[index] else panic("the order only lists applied hunks")
-    items.extend(target[copied..place.start])
-    items.extend(hunks[index].insert)
-    copied = place.end
-  }
-
-  items.extend(target[copied..])
-  items
-}
-
 // The claims above are written in terms of these definitions, which are never compiled.
 
 // The hunk is within the search distance, and really does match there with no more errors than are
@@ -180,4 +154,47 @@ pub spec fn is_within_limits<T>(
   place.offset.abs() <= distance
     and place.errors <= hunk.budget
     and cuts.fits(target, from, pieces, equal)
+}
+
+spec fn has_no_repeats(order: [Size]) -> Bool {
+  every i in 0..order.size {
+    every j in 0..i { order[j] != order[i] }
+  }
+}
+
+pub spec fn lists_the_applied(order: [Size], outcomes: [Outcome]) -> Bool {
+  has_no_repeats(order)
+    and (every index in order { index < outcomes.size and outcomes[index] is :applied(_) })
+    and every index, outcome in outcomes {
+      if outcome is :applied(_) { order.has(index) }
+    }
+}
+
+// Each edit in the order ends before any later one starts.
+pub spec fn are_apart(order: [Size], outcomes: [Outcome]) -> Bool {
+  every i in 0..order.size {
+    every j in 0..i {
+      outcomes.get(order[j]) is some(:applied(earlier))
+        and outcomes.get(order[i]) is some(:applied(later))
+        and earlier.end <= later.start
+    }
+  }
+}
+
+// target[..until], with each listed hunk's insertion in place of the stretch that it reports.
+pub spec fn spliced<T>(
+  target: [T],
+  hunks: [Hunk<T>],
+  outcomes: [Outcome],
+  order: [Size],
+  until: Int,
+) -> [T] {
+  if not (0 <= until <= target.size) { return [] }
+  last = order.last() else return target[..until]
+  hunk = hunks.get(last) else return []
+  some(:applied(place)) = outcomes.get(last) else return []
+  if place.end > until { return [] }
+  spliced(target, hunks, outcomes, order[..order.size - 1], place.start)
+    + hunk.insert
+    + target[place.end..until]
 }

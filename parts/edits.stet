@@ -1,0 +1,98 @@
+// Puts the hunks' edits in order, settles their overlaps and makes them.
+
+part of fuzzypatch
+
+// Returns the hunks' indexes, sorted by where their edits fall. Insertions that drift has brought
+// together keep their original order, and since the sort is stable, other ties keep the patch's.
+fn sequence_order<T>(hunks: [Hunk<T>], outcomes: [Outcome]) -> List<Size> {
+  claim result.size == hunks.size
+  claim every index in result { index < hunks.size }
+  claim every index in 0..hunks.size { result.has(index) }
+  claim has_no_repeats(result)
+
+  var order = List<Size>.filled_by(hunks.size, index => index)
+  order.sort_by(index => match outcomes[index] {
+    :applied(place) => (place.start, place.end, hunks[index].position)
+    :rejected(_) => (0, 0, 0)
+  })
+
+  order
+}
+
+// Goes through the hunks in the given order, and rejects each whose edit starts before the last one
+// that was kept has ended. Returns the ones that are kept.
+fn reject_overlaps(edit outcomes: [Outcome], order: [Size]) -> List<Size> {
+  proved require every index in order { index < outcomes.size }
+  proved require every index in 0..outcomes.size { order.has(index) }
+  proved require has_no_repeats(order)
+  proved require every outcome in outcomes {
+    if outcome is :applied(place) { place.start <= place.end }
+  }
+
+  claim outcomes.size == old outcomes.size
+  claim every i, outcome in outcomes {
+    outcome == (old outcomes)[i] or outcome is :rejected(:overlaps(_))
+  }
+
+  claim lists_the_applied(result, outcomes)
+  claim are_apart(result, outcomes)
+
+  var kept = List<Size>(), free_from = 0
+  for done, index in order {
+    invariant every i, outcome in outcomes {
+      outcome == (old outcomes)[i] or outcome is :rejected(:overlaps(_))
+    }
+
+    invariant every i in kept {
+      i < outcomes.size and outcomes[i] is :applied(place) and place.end <= free_from
+    }
+
+    invariant every i in kept {
+      every later in done..order.size { order[later] != i }
+    }
+
+    invariant every earlier in 0..done {
+      if outcomes[order[earlier]] is :applied(_) { kept.has(order[earlier]) }
+    }
+
+    invariant has_no_repeats(kept) and are_apart(kept, outcomes)
+
+    :applied(place) = outcomes[index] else continue
+    if place.start < free_from {
+      outcomes[index] = :rejected(:overlaps(kept[kept.size - 1]))
+    } else {
+      kept.push(index)
+      free_from = place.end
+    }
+  }
+
+  kept
+}
+
+fn splice<T: Copy>(target: [T], hunks: [Hunk<T>], outcomes: [Outcome], order: [Size]) -> List<T> {
+  proved require are_apart(order, outcomes)
+  proved require every outcome in outcomes {
+    if outcome is :applied(place) { place.start <= place.end <= target.size }
+  }
+
+  claim identical(result, spliced(target, hunks, outcomes, order, target.size))
+
+  var items = List<T>(), copied = 0
+  for done, index in order {
+    invariant 0 <= copied <= target.size
+    invariant every until in copied..=target.size {
+      identical(
+        items + target[copied..until],
+        spliced(target, hunks, outcomes, order[..done], until),
+      )
+    }
+
+    :applied(place) = outcomes[index] else panic("the order only lists applied hunks")
+    items.extend(target[copied..place.start])
+    items.extend(hunks[index].insert)
+    copied = place.end
+  }
+
+  items.extend(target[copied..])
+  items
+}
