@@ -108,6 +108,12 @@ pub fn apply<T: Copy>(
     and are_apart(result.order, result.outcomes)
   claim identical(result.items, spliced(target, hunks, result.outcomes, result.order, target.size))
 
+  // With no drift, every hunk is applied just where it says. By the claims above, that's ordinary
+  // patching.
+  claim if (every hunk in hunks { is_in_place(target, hunk, equal) }) and are_disjoint(hunks) {
+    every i, outcome in result.outcomes { is_unmoved(outcome, hunks[i]) }
+  }
+
   var outcomes = hunks.map(hunk => locate(target, hunk, distance, equal))
   order = reject_overlaps(edit outcomes, sequence_order(hunks, outcomes))
   Patched { items: splice(target, hunks, outcomes, order), outcomes, order }
@@ -121,6 +127,7 @@ fn locate<T: Copy>(
   equal: pure fn(T, T) -> Bool,
 ) -> Outcome {
   claim if result is :applied(place) { is_within_limits(place, target, hunk, distance, equal) }
+  claim if is_in_place(target, hunk, equal) { is_unmoved(result, hunk) }
 
   expected = hunk.position - hunk.before.size
   if search.window(target.size, expected, distance) is none { return :rejected(:out_of_range) }
@@ -154,6 +161,33 @@ pub spec fn is_within_limits<T>(
   place.offset.abs() <= distance
     and place.errors <= hunk.budget
     and cuts.fits(target, from, pieces, equal)
+}
+
+// The target has the hunk's context and removed elements exactly where the hunk expects them.
+pub spec fn is_in_place<T>(target: [T], hunk: Hunk<T>, equal: pure fn(T, T) -> Bool) -> Bool {
+  search.is_at(
+    target,
+    hunk.before + hunk.remove + hunk.after,
+    hunk.position - hunk.before.size,
+    equal,
+  )
+}
+
+// Ordinary patching also needs this. The hunks' contexts may still overlap.
+pub spec fn are_disjoint<T>(hunks: [Hunk<T>]) -> Bool {
+  every i, a in hunks {
+    every j, b in hunks {
+      i == j or a.position + a.remove.size <= b.position or b.position + b.remove.size <= a.position
+    }
+  }
+}
+
+pub spec fn is_unmoved<T>(outcome: Outcome, hunk: Hunk<T>) -> Bool {
+  outcome is :applied(place)
+    and place.offset == 0
+    and place.errors == 0
+    and place.start == hunk.position
+    and place.end == hunk.position + hunk.remove.size
 }
 
 spec fn has_no_repeats(order: [Size]) -> Bool {

@@ -35,6 +35,10 @@ pub fn best_match<T>(
     best.errors <= budget and (best.start - expected).abs() <= distance
   }
 
+  claim if is_at(target, pattern, expected, equal) {
+    result is some(best) and best.start == expected and best.errors == 0
+  }
+
   if occurs_at(target, pattern, expected, equal) { return Match { start: expected, errors: 0 } }
 
   // Nothing further away can beat an exact match, so the search for one works outward.
@@ -57,6 +61,8 @@ pub fn best_match<T>(
 }
 
 fn occurs_at<T>(target: [T], pattern: [T], start: Int, equal: pure fn(T, T) -> Bool) -> Bool {
+  claim result == is_at(target, pattern, start, equal)
+
   if start < 0 or start > target.size - pattern.size { return false }
   for i, element in pattern {
     if not equal(element, target[start + i]) { return false }
@@ -96,4 +102,9 @@ fn scan<T>(
 // The match with the lowest rank is the best.
 fn Match.rank(self, expected: Int) -> (Int, Int, Int) {
   (@errors, (@start - expected).abs(), @start)
+}
+
+pub spec fn is_at<T>(target: [T], pattern: [T], start: Int, equal: pure fn(T, T) -> Bool) -> Bool {
+  0 <= start <= target.size - pattern.size
+    and every i, element in pattern { equal(element, target[start + i]) }
 }

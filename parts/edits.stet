@@ -9,6 +9,7 @@ fn sequence_order<T>(hunks: [Hunk<T>], outcomes: [Outcome]) -> List<Size> {
   claim every index in result { index < hunks.size }
   claim every index in 0..hunks.size { result.has(index) }
   claim has_no_repeats(result)
+  claim is_sorted_by_place(result, outcomes)
 
   var order = List<Size>.filled_by(hunks.size, index => index)
   order.sort_by(index => match outcomes[index] {
@@ -25,13 +26,14 @@ fn reject_overlaps(edit outcomes: [Outcome], order: [Size]) -> List<Size> {
   proved require every index in order { index < outcomes.size }
   proved require every index in 0..outcomes.size { order.has(index) }
   proved require has_no_repeats(order)
+  proved require is_sorted_by_place(order, outcomes)
   proved require every outcome in outcomes {
     if outcome is :applied(place) { place.start <= place.end }
   }
 
   claim outcomes.size == old outcomes.size
   claim every i, outcome in outcomes {
-    outcome == (old outcomes)[i] or outcome is :rejected(:overlaps(_))
+    outcome == (old outcomes)[i] or has_lost_its_place(i, old outcomes, outcomes)
   }
 
   claim lists_the_applied(result, outcomes)
@@ -40,7 +42,7 @@ fn reject_overlaps(edit outcomes: [Outcome], order: [Size]) -> List<Size> {
   var kept = List<Size>(), free_from = 0
   for done, index in order {
     invariant every i, outcome in outcomes {
-      outcome == (old outcomes)[i] or outcome is :rejected(:overlaps(_))
+      outcome == (old outcomes)[i] or has_lost_its_place(i, old outcomes, outcomes)
     }
 
     invariant every i in kept {
@@ -53,6 +55,18 @@ fn reject_overlaps(edit outcomes: [Outcome], order: [Size]) -> List<Size> {
 
     invariant every earlier in 0..done {
       if outcomes[order[earlier]] is :applied(_) { kept.has(order[earlier]) }
+    }
+
+    invariant every later in done..order.size {
+      outcomes[order[later]] == (old outcomes)[order[later]]
+    }
+
+    invariant if kept.last() is some(last) {
+      outcomes[last] is :applied(place)
+        and place.end == free_from
+        and any earlier in 0..done { order[earlier] == last }
+    } else {
+      free_from == 0
     }
 
     invariant has_no_repeats(kept) and are_apart(kept, outcomes)
@@ -95,4 +109,26 @@ fn splice<T: Copy>(target: [T], hunks: [Hunk<T>], outcomes: [Outcome], order: [S
 
   items.extend(target[copied..])
   items
+}
+
+spec fn is_sorted_by_place(order: [Size], outcomes: [Outcome]) -> Bool {
+  every i in 0..order.size {
+    every j in 0..i {
+      if outcomes.get(order[j]) is some(:applied(earlier))
+          and outcomes.get(order[i]) is some(:applied(later)) {
+        earlier.start < later.start or (earlier.start == later.start and earlier.end <= later.end)
+      }
+    }
+  }
+}
+
+// The hunk is rejected for an overlap, and the place that was found for it does overlap that of the
+// hunk that it names.
+spec fn has_lost_its_place(index: Int, found: [Outcome], outcomes: [Outcome]) -> Bool {
+  outcomes.get(index) is some(:rejected(:overlaps(other)))
+    and other != index
+    and found.get(index) is some(:applied(loser))
+    and found.get(other) is some(:applied(winner))
+    and winner.start < loser.end
+    and loser.start < winner.end
 }
