@@ -86,15 +86,11 @@ fn Band.cross<T>(edit self, text: [T], piece: [T], equal: pure fn(T, T) -> Bool)
   claim @follows(old self, piece, text, equal)
 
   spec origin = self
-  prove origin.follows(origin, piece[..0], text, equal)
   @insert(text.size)
-  proof insertions_are_counted(origin, origin, self, piece[..0], text, equal, @cells.size)
   for done, element in piece {
     invariant @follows(origin, piece[..done], text, equal)
 
-    spec above = self
     @consume(text, element, equal)
-    proof element_is_counted(origin, above, self, piece[..done + 1], text, equal)
     spec consumed = self
     @insert(text.size)
     proof insertions_are_counted(

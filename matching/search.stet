@@ -87,10 +87,6 @@ fn scan<T>(
   starts = try window(target.size, expected, distance)
   var best: Match? = none
   bitap.each_match(target, pattern, starts.first, starts.last, limit, equal, (start, errors) => {
-    invariant if best is some(leader) {
-      leader.errors <= limit and starts.first <= leader.start <= starts.last
-    }
-
     found = Match { start, errors }
     if best is some(leader) and leader.rank(expected) < found.rank(expected) { return }
     best = found

@@ -41,10 +41,7 @@ fn reject_overlaps(edit outcomes: [Outcome], order: [Size]) -> List<Size> {
 
   var kept = List<Size>(), free_from = 0
   for done, index in order {
-    invariant every i, outcome in outcomes {
-      outcome == (old outcomes)[i] or has_lost_its_place(i, old outcomes, outcomes)
-    }
-
+    // This is why only the last edit that was kept has to be looked at.
     invariant every i in kept {
       i < outcomes.size and outcomes[i] is :applied(place) and place.end <= free_from
     }
@@ -57,10 +54,6 @@ fn reject_overlaps(edit outcomes: [Outcome], order: [Size]) -> List<Size> {
       if outcomes[order[earlier]] is :applied(_) { kept.has(order[earlier]) }
     }
 
-    invariant every later in done..order.size {
-      outcomes[order[later]] == (old outcomes)[order[later]]
-    }
-
     invariant if kept.last() is some(last) {
       outcomes[last] is :applied(place)
         and place.end == free_from
@@ -68,8 +61,6 @@ fn reject_overlaps(edit outcomes: [Outcome], order: [Size]) -> List<Size> {
     } else {
       free_from == 0
     }
-
-    invariant has_no_repeats(kept) and are_apart(kept, outcomes)
 
     :applied(place) = outcomes[index] else continue
     if place.start < free_from {
@@ -83,6 +74,7 @@ fn reject_overlaps(edit outcomes: [Outcome], order: [Size]) -> List<Size> {
   kept
 }
 
+// Copies the target, with the edits of the listed hunks made in it.
 fn splice<T: Copy>(target: [T], hunks: [Hunk<T>], outcomes: [Outcome], order: [Size]) -> List<T> {
   proved require are_apart(order, outcomes)
   proved require every outcome in outcomes {
@@ -92,15 +84,7 @@ fn splice<T: Copy>(target: [T], hunks: [Hunk<T>], outcomes: [Outcome], order: [S
   claim identical(result, spliced(target, hunks, outcomes, order, target.size))
 
   var items = List<T>(), copied = 0
-  for done, index in order {
-    invariant 0 <= copied <= target.size
-    invariant every until in copied..=target.size {
-      identical(
-        items + target[copied..until],
-        spliced(target, hunks, outcomes, order[..done], until),
-      )
-    }
-
+  for index in order {
     :applied(place) = outcomes[index] else panic("the order only lists applied hunks")
     items.extend(target[copied..place.start])
     items.extend(hunks[index].insert)

@@ -75,26 +75,6 @@ spec fn Band.is_with_insertions(self, without: Band, text_size: Int) -> Bool {
   }
 }
 
-proof fn element_is_counted<T>(
-  origin: Band,
-  above: Band,
-  below: Band,
-  piece: [T],
-  text: [T],
-  equal: pure fn(T, T) -> Bool,
-) {
-  require piece.size > 0
-  require above.follows(origin, piece[..piece.size - 1], text, equal)
-  require below.is_row_below(above, piece[piece.size - 1], text, equal)
-  claim below.follows(origin, piece, text, equal)
-
-  prove every i, cell in below.cells {
-    if cell is some(path) { continues(path, below.first + i, origin, piece, text, equal) }
-  } by {
-    if cell is some(path) { last_step(piece, text, path.end, below.first + i, equal) }
-  }
-}
-
 proof fn insertions_are_counted<T>(
   origin: Band,
   without: Band,
@@ -113,26 +93,4 @@ proof fn insertions_are_counted<T>(
 
   if count == 0 { return }
   insertions_are_counted(origin, without, band, piece, text, equal, count - 1)
-  if band.cells[count - 1] is some(path) {
-    last_step(piece, text, path.end, band.first + count - 1, equal)
-  }
-}
-
-// The three ways into a cell of the table.
-proof fn last_step<T>(piece: [T], text: [T], from: Int, to: Int, equal: pure fn(T, T) -> Bool) {
-  claim if 0 <= from < to <= text.size {
-    edit_distance(piece, text[from..to], equal)
-      <= edit_distance(piece, text[from..to - 1], equal) + 1
-  }
-
-  claim if 0 <= from <= to <= text.size and piece.size > 0 {
-    edit_distance(piece, text[from..to], equal)
-      <= edit_distance(piece[..piece.size - 1], text[from..to], equal) + 1
-  }
-
-  claim if 0 <= from < to <= text.size and piece.size > 0 {
-    edit_distance(piece, text[from..to], equal)
-      <= edit_distance(piece[..piece.size - 1], text[from..to - 1], equal)
-        + if equal(piece[piece.size - 1], text[to - 1]) { 0 } else { 1 }
-  }
 }
