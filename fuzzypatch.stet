@@ -64,7 +64,7 @@ Outcome is Shown {
     match self {
       :applied(place) =>
         "applied at offset {place.offset} with {place.errors.with_noun("error", "errors")}"
-      :rejected(:out_of_range) => "rejected: the target ends before the search window"
+      :rejected(:out_of_range) => "rejected: the search window is outside the target"
       :rejected(:no_match) => "rejected: no match within its budget"
       :rejected(:overlaps(hunk)) => "rejected: overlaps hunk {hunk}"
     }

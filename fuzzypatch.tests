@@ -95,6 +95,12 @@ test "a hunk that's too far past the end is out of range" {
   expect text(patch("abc", [late], distance: 6)) == "abc!"
 }
 
+test "so is one whose context would begin too far before the start" {
+  early = hunk(0, "ab", "c", "X", "")
+  expect patch("abc", [early], distance: 1).outcomes == [:rejected(:out_of_range)]
+  expect text(patch("abc", [early], distance: 2)) == "abX"
+}
+
 test "two hunks that drift onto one place aren't both applied" {
   hunks = [hunk(9, "<", "cat", "cow", ">"), hunk(1, "<", "cat", "dog", ">")]
   patched = patch("<cat>", hunks, distance: 9)
@@ -129,7 +135,7 @@ test "a hunk made from an edit has as much context as there is" {
 test "an outcome reads as a report" {
   expect "{Outcome.applied(Placement { offset: -2, errors: 1, start: 0, end: 0 })}"
     == "applied at offset -2 with 1 error"
-  expect "{Outcome.rejected(:out_of_range)}" == "rejected: the target ends before the search window"
+  expect "{Outcome.rejected(:out_of_range)}" == "rejected: the search window is outside the target"
   expect "{Outcome.rejected(:no_match)}" == "rejected: no match within its budget"
   expect "{Outcome.rejected(:overlaps(3))}" == "rejected: overlaps hunk 3"
 }
