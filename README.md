@@ -1,2 +1,76 @@
 # fuzzypatch
-Applies edits to a sequence that has drifted since they were made. SPEC.md describes it.
+Applies edits to a sequence that has drifted since they were made. Each hunk is looked for near its expected position, within an error budget, and is reported with its offset and error count or the reason that it was rejected. The elements can be characters, lines, bases or any other type that can be copied, and you say when two are equal.
+
+Add it with `stet add DIR scope/fuzzypatch`, where DIR is this folder.
+
+```stet
+import scope/fuzzypatch { Hunk }
+
+fn main() {
+  // Replace "cat", with 4 elements of context on each side, and allow 2 errors.
+  hunk = Hunk.from_edit("the cat sat".bytes, 4, 7, "dog".bytes, context: 4, budget: 2)
+
+  drifted = "and then the cart sat down".bytes
+  patched = fuzzypatch.apply(drifted, [hunk], distance: 20, equal: (a, b) => a == b)
+
+  Console.print(patched.items.utf8_lossy())  // and then the dog sat down
+  for outcome in patched.outcomes {
+    match outcome {
+      :applied(place) => Console.print("moved by {place.offset}")  // moved by 9
+      :rejected(_) => Console.print("{outcome}")
+    }
+  }
+}
+```
+
+For text that isn't ASCII, patch `text.char_list()`, so that an edit can't split a character. demo/main.stet does that for a notes app, and also moves a variant onto a revised genome.
+
+## Hunks
+Make one with `Hunk.from_edit`, or write out its fields.
+
+| Field | Meaning |
+|-|-|
+| `position` | Where the edit starts, in the sequence that the patch was made for. Other hunks don't shift it, and hunks may be in any order. |
+| `remove`, `insert` | The elements to take out and to put in. |
+| `before`, `after` | The context on each side. |
+| `budget` | The most insertions, deletions and substitutions allowed in `before`, `remove` and `after` together. |
+
+A hunk goes where it has the fewest errors, within `distance` elements of where it's expected, and to the nearest such place on a tie. Repetitive data can still attract it to the wrong one, so give it enough context, and a budget well below its length.
+
+`equal` is given an element of a hunk and then one of the target. It needn't be symmetric or transitive, so it can have wildcards.
+
+## Results
+`apply` returns the patched `items`, one of these `outcomes` for each hunk, and the `order` in which the applied hunks' edits appear.
+
+| Outcome | Meaning |
+|-|-|
+| `:applied(place)` | The match, with its context, starts `place.offset` elements later than expected, and has `place.errors` errors. The insertion replaced `target[place.start..place.end]`. |
+| `:rejected(:no_match)` | Every place within the distance is over the budget. |
+| `:rejected(:out_of_range)` | No place in the target is within the distance, as when it has become much shorter. |
+| `:rejected(:overlaps(i))` | Its edit collides with that of hunk `i`, which comes first in the sequence and was applied. Hunks may share context. |
+
+## Cost
+A hunk can be any length, since Bitap's rows span as many words as they need. One that hasn't drifted takes time in proportion to its length. Otherwise the time is about (2 × distance + length) × errors, where a hunk that's rejected counts its whole budget. Very repetitive data or a budget in the hundreds multiplies that by the number of words in play, which is at most length / 63 + 1, and repetitive data can need `length` comparisons for each element. A search takes about length × errors / 8 bytes, and up to four times that.
+
+These rough times are from test/large.stet, on 10 million bases and one core.
+
+| Job | Time |
+|-|-|
+| 100,000 hunks of 41 bases, with no drift | 0.03 s |
+| The same, each moved by 300 and with one error, at a distance of 500 | 2.5 s |
+| One hunk, searched for everywhere with a budget of 4 | 0.3 s |
+| One hunk of a million bases, with 50 errors | 2 s |
+
+## What's proved
+These hold whenever `apply` returns. They're checked for Int elements under any equality function at all (proved.stet).
+- Every hunk gets one outcome.
+- An applied hunk is within the search distance, and its reported errors are within its budget. By the definition of edit distance, its context and removed elements really do match the reported place with no more errors than that.
+- The stretches that applied hunks replace never overlap.
+- The result is the target with each applied hunk's insertion in place of its reported stretch, and no other change. So a rejected hunk changes nothing.
+- If every hunk matches exactly at its position and no two edits overlap, all are applied there, with no offset and no errors. That's ordinary patching.
+
+The rest is only tested, mostly against a slow model (tests/model.tests):
+- That the place found is the best one, that its error count is the least there, and that a drifted hunk is rejected only for the reason given.
+- Which of several equally good alignments is used, and the order of insertions at one place.
+- `Hunk.from_edit`, which panics if `start..end` isn't inside the original.
+- That `apply` ends and doesn't panic. The alignment checks Bitap's error count on every call, and panics if it's too low.
