@@ -42,6 +42,16 @@ test "several partial matches of a long pattern can be under way at once" {
   expect_model_matches(model.drifted(edit rng, repeats, 3), repeats[..270], 0, 8, 3)
 }
 
+test "long patterns match as the model says, however repetitive they are" (seed: u64) {
+  var rng = random.new(seed)
+  unit = model.random_letters(edit rng, 1 + rng.below(90))
+  repeats = List.filled_by(60 + rng.below(150), i => unit[i % unit.size])
+  pattern = model.drifted(edit rng, repeats[rng.below(20)..], rng.below(3))
+  target = model.drifted(edit rng, repeats, rng.below(6))
+  first = rng.below(20)
+  expect_model_matches(target, pattern, first, first + 2, [1, 4, 12, 70][rng.below(4)])
+}
+
 test "a long pattern keeps only a few words and bits live" {
   var rng = random.new(1)
   target = List.filled_by(3000, _ => rng.below(1000))
