@@ -34,6 +34,43 @@ test "with no drift, the result is that of ordinary patching" (original: List<Le
   }
 }
 
+// Ordinary patching, an element at a time. Insertions at one position go in the patch's order,
+// ahead of a replacement that starts there.
+fn patched_plainly(original: [Letter], hunks: [Hunk<Letter>]) -> List<Letter> {
+  var items = List<Letter>()
+  for at in 0..=original.size {
+    for removes in [false, true] {
+      for hunk in hunks {
+        if hunk.position == at and (hunk.remove.size > 0) == removes { items.extend(hunk.insert) }
+      }
+    }
+
+    is_removed = hunks.any(hunk => hunk.position <= at < hunk.position + hunk.remove.size)
+    if at < original.size and not is_removed { items.push(original[at]) }
+  }
+
+  items
+}
+
+test "with no drift, several hunks may start at one position" (original: List<Letter>, seed: u64) {
+  var rng = random.new(seed), hunks = List<Hunk<Letter>>(), start = 0
+  while start <= original.size {
+    for _ in 0..rng.below(4) {
+      insert = model.random_letters(edit rng, 1 + rng.below(3))
+      hunks.push(Hunk.from_edit(original, start, start, insert, rng.below(6), rng.below(4)))
+    }
+
+    hunk = random_hunk(edit rng, original, start)
+    start += max(hunk.remove.size, 1) + rng.below(2)
+    hunks.push(hunk)
+  }
+
+  rng.shuffle(edit hunks)
+  patched = fuzzypatch.apply(original, hunks, rng.below(20), model.fits)
+  expect patched.items == patched_plainly(original, hunks)
+  expect patched.order.size == hunks.size
+}
+
 data Scenario { target: List<Letter>, hunks: List<Hunk<Letter>>, distance: Size }
 
 fn drifted_scenario(seed: u64) -> Scenario {
@@ -48,10 +85,42 @@ fn drifted_scenario(seed: u64) -> Scenario {
   }
 }
 
+// Each hunk is one to three words of Bitap's rows long, and its budget may be more than a word too.
+// The original repeats itself and has wildcards, so that partial matches and ties are common.
+fn long_scenario(seed: u64) -> Scenario {
+  var rng = random.new(seed)
+  unit = List.filled_by([2, 9, 200][rng.below(3)], _ => Letter.all[rng.below(13) / 4])
+  repeats = List.filled_by([85, 100, 160][rng.below(3)], i => unit[i % unit.size])
+  original = model.drifted(edit rng, repeats, rng.below(4))
+  hunks = List.filled_by(2, _ => {
+    stretch = original[..original.size - rng.below(8)]
+    first = rng.below(8)
+    start = first + rng.below(stretch.size - first + 1)
+    end = start + rng.below(stretch.size - start + 1)
+    Hunk {
+      position: start,
+      before: copy stretch[first..start],
+      remove: copy stretch[start..end],
+      insert: model.random_letters(edit rng, rng.below(3)),
+      after: copy stretch[end..],
+      budget: [3, 12, 40, 130][rng.below(4)],
+    }
+  })
+
+  Scenario {
+    target: model.drifted(edit rng, original, [2, 8, 30, 300][rng.below(4)]),
+    hunks,
+    distance: rng.below(4),
+  }
+}
+
 // What the model makes of a hunk that has the target to itself.
 fn alone(target: [Letter], hunk: Hunk<Letter>, distance: Size) -> Outcome {
   expected = hunk.position - hunk.before.size
-  if expected - distance > target.size { return :rejected(:out_of_range) }
+  if expected - distance > target.size or expected + distance < 0 {
+    return :rejected(:out_of_range)
+  }
+
   pattern = hunk.before + hunk.remove + hunk.after
   (at, errors) = model.best_place(target, pattern, expected, distance, hunk.budget)
     else return :rejected(:no_match)
@@ -62,8 +131,8 @@ fn alone(target: [Letter], hunk: Hunk<Letter>, distance: Size) -> Outcome {
 
 fn overlap(a: Placement, b: Placement) -> Bool { a.start < b.end and b.start < a.end }
 
-test "each hunk goes where the model puts it, unless an applied one is in its way" (seed: u64) {
-  Scenario { target, hunks, distance } = drifted_scenario(seed)
+fn expect_model_outcomes(scenario: Scenario) {
+  Scenario { target, hunks, distance } = scenario
   outcomes = fuzzypatch.apply(target, hunks, distance, model.fits).outcomes
   expect outcomes.size == hunks.size
   for i, outcome in outcomes {
@@ -82,8 +151,8 @@ test "each hunk goes where the model puts it, unless an applied one is in its wa
   }
 }
 
-test "the result is the target with just the reported edits" (seed: u64) {
-  Scenario { target, hunks, distance } = drifted_scenario(seed)
+fn expect_just_the_reported_edits(scenario: Scenario) {
+  Scenario { target, hunks, distance } = scenario
   patched = fuzzypatch.apply(target, hunks, distance, model.fits)
   var edits = List<(Int, Int, Int, Int)>(), expected = copy target
   for i, outcome in patched.outcomes {
@@ -97,6 +166,41 @@ test "the result is the target with just the reported edits" (seed: u64) {
 
   expect patched.items == expected
   expect patched.order.map(i => Int(i)) == edits.map(each_edit => each_edit.3)
+}
+
+test "each hunk goes where the model puts it, unless an applied one is in its way" (seed: u64) {
+  expect_model_outcomes(drifted_scenario(seed))
+}
+
+test "the result is the target with just the reported edits" (seed: u64) {
+  expect_just_the_reported_edits(drifted_scenario(seed))
+}
+
+test "so it is for hunks that are longer than a word" (seed: u64) {
+  set_time_limit(120s)
+  expect_model_outcomes(long_scenario(seed))
+  expect_just_the_reported_edits(long_scenario(seed))
+}
+
+test "a hunk can be applied with more errors than a word has bits" {
+  errors = each(62, 63, 64, 127)
+  var rng = random.new(1)
+  letters = List.filled_by(180, _ => Letter.all[rng.below(2)])
+  target = List.filled_by(180, i => if i * 7 % 180 < errors { Letter.c } else { letters[i] })
+  hunk = Hunk.from_edit(letters, 60, 120, [], 60, errors - each(0, 1))
+  expect_model_outcomes(Scenario { target, hunks: [hunk], distance: 2 })
+
+  outcome = fuzzypatch.apply(target, [hunk], 2, model.fits).outcomes[0]
+  expect (outcome is :applied(place) and place.errors == errors) == (hunk.budget == errors)
+}
+
+test "hunks with any fields at all go where the model puts them" (
+  target: List<Letter>,
+  hunks: List<Hunk<Letter>>,
+  distance: u8,
+) {
+  expect_model_outcomes(Scenario { target, hunks, distance })
+  expect_just_the_reported_edits(Scenario { target, hunks, distance })
 }
 
 test "leaving out the rejected hunks makes no difference" (seed: u64) {
