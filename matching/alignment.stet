@@ -8,6 +8,8 @@
 
 part proofs/alignment
 
+import ./distance { edit_distance }
+
 // The parts of a hunk that are expected in the text, one after another.
 pub data Pieces<T> { before: [T], remove: [T], after: [T] }
 
@@ -149,21 +151,6 @@ fn better(a: Alignment?, b: Alignment?) -> Alignment? {
 fn Alignment.rank(self) -> (Int, Int, Int) { (@errors, @end - @start, -@start) }
 
 // The claims above are written in terms of these definitions, which are never compiled.
-
-// The fewest insertions, deletions and substitutions that turn the pattern into the text.
-pub spec fn edit_distance<T>(pattern: [T], text: [T], equal: pure fn(T, T) -> Bool) -> Int {
-  decreases pattern.size + text.size
-  claim result >= (pattern.size - text.size).abs()
-
-  if pattern.is_empty() or text.is_empty() { return pattern.size + text.size }
-  p = pattern.size - 1
-  t = text.size - 1
-  paired = edit_distance(pattern[..p], text[..t], equal)
-    + if equal(pattern[p], text[t]) { 0 } else { 1 }
-  deleted = edit_distance(pattern[..p], text, equal) + 1
-  inserted = edit_distance(pattern, text[..t], equal) + 1
-  min(paired, min(deleted, inserted))
-}
 
 // With no more than this alignment's errors in all, before turns into text[from..start], remove
 // into text[start..end], and after into some stretch that follows.
