@@ -10,6 +10,10 @@
 // have a bit set are visited. So unless the data is repetitive, the work for an element follows the
 // number of errors allowed, and not the pattern's length.
 
+part proofs/rows
+
+import ./distance { fewest_errors }
+
 // A word's lowest bit repeats the highest bit of the word before it, so shifts need no carries.
 const bits_per_word = 63
 
@@ -68,7 +72,11 @@ fn Scanner.new(pattern_size: Size, limit: Size) -> Scanner {
 }
 
 // A word with bits 0 to `highest` set, or as many of those as it has.
-fn bits_through(highest: Size) -> u64 { u64.max_value() >> max(bits_per_word - highest, 0) }
+fn bits_through(highest: Size) -> u64 {
+  claim every bit in 0..64 { has_bit(result, bit) == (bit <= highest) }
+
+  u64.max_value() >> max(bits_per_word - highest, 0)
+}
 
 inline fn Scanner.read<T>(edit self, pattern: [T], element: T, equal: pure fn(T, T) -> Bool) {
   // Away from a match, this is usually the only word that's live.
@@ -124,17 +132,33 @@ inline fn compare_last<T>(
   element: T,
   equal: pure fn(T, T) -> Bool,
 ) -> u64 {
+  proved require count <= 64
+  claim is_mask(result, count, pattern, element, equal)
+
   needed = min(count, pattern.size)
   var mask = u64(0), done = 0
   while done < needed and done + group_size <= pattern.size {
+    invariant 0 <= done <= min(pattern.size, 64) and done % group_size == 0
+    invariant has_compared(mask, 0, done, pattern, element, equal)
+
     group = pattern[pattern.size - done - group_size..pattern.size - done]
     var bits = u64(0)
-    for i in 0..group_size { bits |= u64(equal(group[group_size - 1 - i], element)) << i }
+    for i in 0..group_size {
+      invariant has_compared(bits, done, i, pattern, element, equal)
+
+      proof one_bit_is_added(bits, equal(group[group_size - 1 - i], element), i)
+      bits |= u64(equal(group[group_size - 1 - i], element)) << i
+    }
+
+    proof bits_are_added(mask, bits, done)
     mask |= bits << done
     done += group_size
   }
 
   for i in done..needed {
+    invariant has_compared(mask, 0, max(i, done), pattern, element, equal)
+
+    proof one_bit_is_added(mask, equal(pattern[pattern.size - 1 - i], element), i)
     mask |= u64(equal(pattern[pattern.size - 1 - i], element)) << i
   }
 
@@ -143,9 +167,19 @@ inline fn compare_last<T>(
 
 fn advance_rows(previous_word: [u64], edit rows: [u64], mask: u64) -> u64 {
   require previous_word.size == rows.size
+  claim rows.size == old rows.size and result == (rows.last() else 0)
+  claim every errors in 0..rows.size { is_advanced(errors, previous_word, old rows, rows, mask) }
 
   var with_an_error = u64(0), updated = u64(0)
   for errors in 0..rows.size {
+    invariant every done in 0..errors { is_advanced(done, previous_word, old rows, rows, mask) }
+    invariant every later in errors..rows.size { rows[later] == (old rows)[later] }
+    invariant if errors == 0 {
+      with_an_error == 0 and updated == 0
+    } else {
+      updated == rows[errors - 1] and with_an_error == spread((old rows)[errors - 1], updated)
+    }
+
     bits = rows[errors]
     updated = ((bits & mask) <<% 1) | with_an_error | (previous_word[errors] >> bits_per_word)
     rows[errors] = updated

@@ -1,0 +1,207 @@
+// Shows that Bitap's shifts and masks keep one word of every row right.
+
+part of bitap
+
+// Whether the element matches the pattern's last element but `i`. The last word has bits to spare,
+// which stand for elements before the pattern's start that match nothing.
+spec fn is_match<T>(pattern: [T], i: Int, element: T, equal: pure fn(T, T) -> Bool) -> Bool {
+  0 <= i < pattern.size and equal(pattern[pattern.size - 1 - i], element)
+}
+
+// The fewest errors with which the pattern's last `count` elements match at the start of the text.
+spec fn tail_errors<T>(pattern: [T], count: Int, text: [T], equal: pure fn(T, T) -> Bool) -> Int {
+  decreases max(count, 0) + text.size
+  claim result >= 0
+
+  if count <= 0 { return 0 }
+  if text.is_empty() { return count }
+  paired = tail_errors(pattern, count - 1, text[1..], equal)
+    + if is_match(pattern, count - 1, text[0], equal) { 0 } else { 1 }
+  deleted = tail_errors(pattern, count - 1, text, equal) + 1
+  inserted = tail_errors(pattern, count, text[1..], equal) + 1
+  min(paired, min(deleted, inserted))
+}
+
+pub proof fn tail_errors_are_fewest<T>(
+  pattern: [T],
+  count: Int,
+  text: [T],
+  equal: pure fn(T, T) -> Bool,
+) {
+  require 0 <= count <= pattern.size
+  decreases count + text.size
+  claim tail_errors(pattern, count, text, equal)
+    == fewest_errors(pattern[pattern.size - count..], text, equal)
+
+  if count == 0 or text.is_empty() { return }
+  distance.fewest_from_the_front(pattern[pattern.size - count..], text, equal)
+  tail_errors_are_fewest(pattern, count - 1, text[1..], equal)
+  tail_errors_are_fewest(pattern, count - 1, text, equal)
+  tail_errors_are_fewest(pattern, count, text[1..], equal)
+}
+
+// These are the right bits for one word of the row for `errors`, once the text has been read.
+spec fn is_row<T>(
+  bits: u64,
+  word: Int,
+  errors: Int,
+  pattern: [T],
+  text: [T],
+  equal: pure fn(T, T) -> Bool,
+) -> Bool {
+  every bit in 0..64 {
+    has_bit(bits, bit) == (tail_errors(pattern, word * bits_per_word + bit, text, equal) <= errors)
+  }
+}
+
+spec fn is_block<T>(
+  rows: [u64],
+  word: Int,
+  pattern: [T],
+  text: [T],
+  equal: pure fn(T, T) -> Bool,
+) -> Bool {
+  every errors, bits in rows { is_row(bits, word, errors, pattern, text, equal) }
+}
+
+// The highest bit of each of these rows is right as the lowest bit of the word.
+spec fn carries_into<T>(
+  rows: [u64],
+  word: Int,
+  pattern: [T],
+  text: [T],
+  equal: pure fn(T, T) -> Bool,
+) -> Bool {
+  every errors, bits in rows {
+    has_bit(bits, bits_per_word)
+      == (tail_errors(pattern, word * bits_per_word, text, equal) <= errors)
+  }
+}
+
+spec fn is_mask<T>(
+  mask: u64,
+  count: Int,
+  pattern: [T],
+  element: T,
+  equal: pure fn(T, T) -> Bool,
+) -> Bool {
+  every bit in 0..count { has_bit(mask, bit) == is_match(pattern, bit, element, equal) }
+}
+
+// The mask has `count` comparisons from the `first` on, and its other bits are clear.
+spec fn has_compared<T>(
+  mask: u64,
+  first: Int,
+  count: Int,
+  pattern: [T],
+  element: T,
+  equal: pure fn(T, T) -> Bool,
+) -> Bool {
+  every bit in 0..64 {
+    has_bit(mask, bit) == (bit < count and is_match(pattern, first + bit, element, equal))
+  }
+}
+
+proof fn bits_are_added(mask: u64, bits: u64, at: Int) {
+  require 0 <= at < 64
+  claim every bit in 0..64 {
+    has_bit(mask | (bits <<% at), bit) == (has_bit(mask, bit) or has_bit(bits, bit - at))
+  }
+}
+
+proof fn one_bit_is_added(mask: u64, is_set: Bool, at: Int) {
+  require 0 <= at < 64
+  claim every bit in 0..64 {
+    has_bit(mask | (u64(is_set) <<% at), bit) == (has_bit(mask, bit) or (is_set and bit == at))
+  }
+}
+
+// What one more error makes of a row, given its bits before and after an element is read.
+spec fn spread(was: u64, now: u64) -> u64 { was | ((was | now) <<% 1) }
+
+spec fn next_row(was: u64, mask: u64, with_an_error: u64, previous_word: u64) -> u64 {
+  ((was & mask) <<% 1) | with_an_error | (previous_word >> bits_per_word)
+}
+
+spec fn is_advanced(errors: Int, previous_word: [u64], was: [u64], now: [u64], mask: u64) -> Bool {
+  0 <= errors < now.size
+    and previous_word.size == was.size == now.size
+    and now[errors] == next_row(
+      was[errors],
+      mask,
+      if errors > 0 { spread(was[errors - 1], now[errors - 1]) } else { 0 },
+      previous_word[errors],
+    )
+}
+
+proof fn bit_of_spread(was: u64, now: u64, bit: Int) {
+  require 0 <= bit < 64
+  claim has_bit(spread(was, now), bit)
+    == (has_bit(was, bit) or has_bit(was, bit - 1) or has_bit(now, bit - 1))
+}
+
+proof fn bit_of_next_row(was: u64, mask: u64, with_an_error: u64, previous_word: u64, bit: Int) {
+  require 0 <= bit < 64
+  claim has_bit(next_row(was, mask, with_an_error, previous_word), bit)
+    == ((has_bit(was, bit - 1) and has_bit(mask, bit - 1))
+      or has_bit(with_an_error, bit)
+      or (bit == 0 and has_bit(previous_word, bits_per_word)))
+}
+
+proof fn bits_are_within_the_width(bits: u64) {
+  claim every bit in 0..64 {
+    if has_bit(bits, bit) { bit < bits.bit_width() }
+  }
+}
+
+// Advancing a word that was right for the rest of the text makes its first `count` rows right for
+// all of it. The mask only has to be right as far as the last row has bits.
+pub proof fn rows_are_advanced<T>(
+  previous_word: [u64],
+  was: [u64],
+  now: [u64],
+  mask: u64,
+  word: Int,
+  count: Int,
+  pattern: [T],
+  text: [T],
+  equal: pure fn(T, T) -> Bool,
+) {
+  require 0 <= count <= now.size and previous_word.size == was.size == now.size
+  require was.size > 0 and text.size > 0 and 0 <= word * bits_per_word <= pattern.size
+  require carries_into(previous_word, word, pattern, text, equal)
+  require is_block(was, word, pattern, text[1..], equal)
+  require is_mask(
+    mask,
+    was[was.size - 1].bit_width(),
+    pattern[..pattern.size - word * bits_per_word],
+    text[0],
+    equal,
+  )
+  require every errors in 0..now.size { is_advanced(errors, previous_word, was, now, mask) }
+  decreases count
+  claim every errors in 0..count { is_row(now[errors], word, errors, pattern, text, equal) }
+
+  if count == 0 { return }
+  last = count - 1
+  rows_are_advanced(previous_word, was, now, mask, word, last, pattern, text, equal)
+  bits_are_within_the_width(was[was.size - 1])
+  lowest = word * bits_per_word
+  prove every bit in 0..64 {
+    if has_bit(was[last], bit) {
+      has_bit(mask, bit) == is_match(pattern, lowest + bit, text[0], equal)
+    }
+  } by {
+    prove if has_bit(was[last], bit) { has_bit(was[was.size - 1], bit) }
+  }
+
+  with_an_error: u64 = if last > 0 { spread(was[last - 1], now[last - 1]) } else { 0 }
+  prove now[last] == next_row(was[last], mask, with_an_error, previous_word[last])
+  prove every bit in 0..64 {
+    has_bit(now[last], bit) == (tail_errors(pattern, lowest + bit, text, equal) <= last)
+  } by {
+    bit_of_next_row(was[last], mask, with_an_error, previous_word[last], bit)
+    if last > 0 { bit_of_spread(was[last - 1], now[last - 1], bit) }
+    cases last > 0, bit > 0
+  }
+}
