@@ -10,7 +10,7 @@
 // have a bit set are visited. So unless the data is repetitive, the work for an element follows the
 // number of errors allowed, and not the pattern's length.
 
-part proofs/rows
+part proofs/rows, proofs/words
 
 import ./distance { fewest_errors }
 
@@ -39,21 +39,46 @@ pub fn each_match<T>(
   last: Size,
   limit: Size,
   equal: pure fn(T, T) -> Bool,
-  visit: fn(Size, Size),
+  visit: fn(Int, Size),
 ) {
   require first <= last <= target.size
 
   var scanner = Scanner.new(pattern.size, limit)
+  proof nothing_is_read(scanner, pattern, target[..0], equal)
 
   // No match that starts by `last` can reach further than this.
   reach = min(last + pattern.size + limit, target.size)
   for start in reverse first..=reach {
-    if start < reach { scanner.read(pattern, target[start], equal) }
+    invariant scanner.row_count == limit + 1
+    invariant scanner.has_read(pattern, target[min(start + 1, reach)..reach], equal)
+
+    spec text = target[start..reach]
+    if start < reach {
+      scanner.read(pattern, target[start], equal, proof_only(text))
+    }
+
+    proof whole_pattern_bit(scanner, pattern, text, equal)
+    proof if start <= last {
+      distance.the_rest_is_too_far(pattern, target[start..], reach - start, limit, equal)
+    }
+
+    // This is the function's promise. A claim can't name the calls of `visit`.
+    prove if start <= last {
+      fewest = fewest_errors(pattern, target[start..], equal)
+      if scanner.errors(pattern.size) is some(errors) {
+        errors == fewest <= limit
+      } else {
+        fewest > limit
+      }
+    }
+
     if start <= last and scanner.errors(pattern.size) is some(errors) { visit(start, errors) }
   }
 }
 
 fn Scanner.new(pattern_size: Size, limit: Size) -> Scanner {
+  claim result.row_count == limit + 1 and result.is_new(pattern_size)
+
   row_count = limit + 1
   word_count = pattern_size / bits_per_word + 1
   var blocks = List.filled((word_count + 1) * row_count, u64(0))
@@ -61,11 +86,35 @@ fn Scanner.new(pattern_size: Size, limit: Size) -> Scanner {
 
   // Before anything is read, the only way to match i elements is to delete them all.
   live = List<Size>.filled_by(min(limit / bits_per_word + 1, word_count), word => word)
-  for word in live {
+  spec blank = blocks
+  prove every word in 0..word_count { starts_blank(block_of(blocks, row_count, word)) } by {
+    block_is_inside(word, word_count, row_count)
+  }
+
+  for done, word in live {
+    invariant blocks.size == blank.size
+    invariant every other in -1..word_count {
+      if 0 <= other < done {
+        is_first_block(block_of(blocks, row_count, other), other)
+      } else {
+        block_of(blocks, row_count, other) == block_of(blank, row_count, other)
+      }
+    }
+
+    spec was = blocks
+    proof block_is_inside(word, word_count, row_count)
     lowest = word * bits_per_word
     for errors in lowest..row_count {
+      invariant differs_only_in(word, was, blocks, row_count)
+      invariant every row in 0..row_count {
+        bits = blocks[(word + 1) * row_count + row]
+        if lowest <= row < errors { is_first_row(bits, word, row) } else { bits == 0 }
+      }
+
       blocks[(word + 1) * row_count + errors] = bits_through(errors - lowest)
     }
+
+    proof other_blocks_are_kept(word, was, blocks, word_count, row_count)
   }
 
   Scanner { row_count, word_count, blocks, live, was_live: [] }
@@ -78,14 +127,31 @@ fn bits_through(highest: Size) -> u64 {
   u64.max_value() >> max(bits_per_word - highest, 0)
 }
 
-inline fn Scanner.read<T>(edit self, pattern: [T], element: T, equal: pure fn(T, T) -> Bool) {
+// Reads one element. `text` is all that has been read by then, so it begins with that element.
+inline fn Scanner.read<T>(
+  edit self,
+  pattern: [T],
+  element: T,
+  equal: pure fn(T, T) -> Bool,
+  text: ProofOnly<List<T>>,
+) {
+  proved require text.size > 0 and identical(text[0], element)
+  proved require @has_read(pattern, text[1..], equal)
+  claim @row_count == old @row_count and @has_read(pattern, text, equal)
+
   // Away from a match, this is usually the only word that's live.
-  bits = @advance(0, pattern, element, equal)
-  if @live.size > 1 or @spills(0, bits) { @advance_later_words(bits, pattern, element, equal) }
+  bits = @advance(0, pattern, element, equal, text)
+  if @live.size > 1 or @spills(0, bits) {
+    @advance_later_words(bits, pattern, element, equal, text)
+  } else {
+    proof empty_words_are_skipped(self, 0, @word_count, bits, pattern, text, equal)
+  }
 }
 
 // Whether a word that has these bits brings the next one to life.
 fn Scanner.spills(self, word: Size, bits: u64) -> Bool {
+  claim result == (has_bit(bits, bits_per_word) and word + 1 < @word_count)
+
   bits >> bits_per_word != 0 and word + 1 < @word_count
 }
 
@@ -95,18 +161,40 @@ fn Scanner.advance_later_words<T>(
   pattern: [T],
   element: T,
   equal: pure fn(T, T) -> Bool,
+  text: ProofOnly<List<T>>,
 ) {
+  proved require text.size > 0 and identical(text[0], element)
+  proved require @has_advanced(1, pattern, text, equal)
+  proved require is_row(first_bits, 0, @row_count - 1, pattern, text, equal)
+  proved require lists_live_words(@live, @word_count, @row_count - 1, pattern, text[1..], equal)
+  claim @row_count == old @row_count and @has_read(pattern, text, equal)
+
   swap(edit @live, edit @was_live)
   @live.clear()
   @live.push(0)
 
   var word = 0, bits = first_bits, waiting = 1
   while @spills(word, bits) or waiting < @was_live.size {
+    invariant @row_count == old @row_count and @word_count == old @word_count
+    invariant @was_live == old @live
+    invariant 0 <= word < @word_count and @has_advanced(word + 1, pattern, text, equal)
+    invariant is_row(bits, word, @row_count - 1, pattern, text, equal)
+    invariant lists_live_words(@live, word + 1, @row_count - 1, pattern, text, equal)
+    invariant 1 <= waiting <= @was_live.size
+    invariant every i, other in @was_live { (i < waiting) == (other <= word) }
+    decreases @word_count - word
+
+    spec previous = word
     word = if @spills(word, bits) { word + 1 } else { @was_live[waiting] }
+    proof empty_words_are_skipped(self, previous, word, bits, pattern, text, equal)
     if @was_live.get(waiting) == word { waiting += 1 }
-    bits = @advance(word, pattern, element, equal)
+    bits = @advance(word, pattern, element, equal, text)
+    proof zero_has_no_bits()
+    prove if bits == 0 { is_empty(word, @row_count - 1, pattern, text, equal) }
     if bits != 0 { @live.push(word) }
   }
+
+  proof empty_words_are_skipped(self, word, @word_count, bits, pattern, text, equal)
 }
 
 // Updates one word of every row, given that the word before it is up to date. Returns its value in
@@ -117,11 +205,23 @@ inline fn Scanner.advance<T>(
   pattern: [T],
   element: T,
   equal: pure fn(T, T) -> Bool,
+  text: ProofOnly<List<T>>,
 ) -> u64 {
+  proved require text.size > 0 and identical(text[0], element)
+  proved require word < @word_count and @has_advanced(word, pattern, text, equal)
+  claim identical(self, Scanner { ..old self, blocks: @blocks })
+  claim @has_advanced(word + 1, pattern, text, equal)
+  claim is_row(result, word, @row_count - 1, pattern, text, equal)
+
+  spec was = self
+  proof block_is_inside(word, @word_count, @row_count)
   block = (word + 1) * @row_count
   unmatched = pattern[..pattern.size - word * bits_per_word]
   mask = compare_last(unmatched, @blocks[block + @row_count - 1].bit_width(), element, equal)
-  advance_rows(@blocks[block - @row_count..block], edit @blocks[block..block + @row_count], mask)
+  bits =
+    advance_rows(@blocks[block - @row_count..block], edit @blocks[block..block + @row_count], mask)
+  proof word_is_advanced(was, self, word, mask, pattern, text, equal)
+  bits
 }
 
 // Bit i says whether the element matches the pattern's last element but i. It's right for the first
@@ -193,6 +293,18 @@ fn advance_rows(previous_word: [u64], edit rows: [u64], mask: u64) -> u64 {
 
 // The fewest errors with which the whole pattern matches here, if that's within the limit.
 fn Scanner.errors(self, pattern_size: Size) -> Size? {
+  proved require @fits(pattern_size)
+  spec bit = pattern_size % bits_per_word
+  spec last_block = @block(@word_count - 1)
+  claim if result is some(errors) {
+    errors < last_block.size
+      and has_bit(last_block[errors], bit)
+      and (errors == 0 or not has_bit(last_block[errors - 1], bit))
+  } else {
+    last_block.last() is some(bits) and not has_bit(bits, bit)
+  }
+
+  proof block_is_inside(@word_count - 1, @word_count, @row_count)
   rows = @blocks[@word_count * @row_count..]
   whole = u64(1) << (pattern_size % bits_per_word)
   if rows[rows.size - 1] & whole == 0 { return none }

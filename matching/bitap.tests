@@ -57,8 +57,8 @@ test "a long pattern keeps only a few words and bits live" {
   target = List.filled_by(3000, _ => rng.below(1000))
   pattern = target[1000..2000]
   var scanner = Scanner.new(pattern.size, 2)
-  for element in reverse target {
-    scanner.read(pattern, element, (a, b) => a == b)
+  for start in reverse 0..target.size {
+    scanner.read(pattern, target[start], (a, b) => a == b, proof_only(target[start..]))
 
     expect scanner.live.size <= 3
     expect scanner.live.sum(word => scanner.blocks[(word + 1) * 3 + 2].count_ones()) <= 12

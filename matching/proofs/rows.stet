@@ -22,7 +22,7 @@ spec fn tail_errors<T>(pattern: [T], count: Int, text: [T], equal: pure fn(T, T)
   min(paired, min(deleted, inserted))
 }
 
-pub proof fn tail_errors_are_fewest<T>(
+proof fn tail_errors_are_fewest<T>(
   pattern: [T],
   count: Int,
   text: [T],
@@ -156,7 +156,7 @@ proof fn bits_are_within_the_width(bits: u64) {
 
 // Advancing a word that was right for the rest of the text makes its first `count` rows right for
 // all of it. The mask only has to be right as far as the last row has bits.
-pub proof fn rows_are_advanced<T>(
+proof fn rows_are_advanced<T>(
   previous_word: [u64],
   was: [u64],
   now: [u64],
