@@ -1,6 +1,7 @@
 // Chooses the best place for a pattern, near where it was expected.
 
 import ./bitap
+import ./distance { a_copy_has_no_errors, fewest_errors }
 
 // Each new attempt allows this many times the distance or the errors of the last. So an easy hunk
 // is cheap however generous its limits are, and a hard one costs only a small multiple of one
@@ -31,15 +32,20 @@ pub fn best_match<T>(
   budget: Size,
   equal: pure fn(T, T) -> Bool,
 ) -> Match? {
-  claim if result is some(best) {
-    best.errors <= budget and (best.start - expected).abs() <= distance
+  claim match result {
+    some(best) => best.errors <= budget
+      and is_best(best.start, best.errors, target, pattern, expected, distance, equal)
+    none => has_no_match(target, pattern, expected, distance, budget, equal)
   }
 
   claim if is_at(target, pattern, expected, equal) {
     result is some(best) and best.start == expected and best.errors == 0
   }
 
-  if occurs_at(target, pattern, expected, equal) { return Match { start: expected, errors: 0 } }
+  if occurs_at(target, pattern, expected, equal) {
+    proof a_copy_has_no_errors(pattern, target[expected..], equal)
+    return Match { start: expected, errors: 0 }
+  }
 
   // Nothing further away can beat an exact match, so the search for one works outward.
   var radius = min(max(first_radius, pattern.size), distance)
@@ -53,6 +59,8 @@ pub fn best_match<T>(
   most = min(budget, pattern.size)
   var limit = 0
   while limit < most {
+    invariant has_no_match(target, pattern, expected, distance, limit, equal)
+
     limit = min(max(limit, 1) * growth, most)
     if scan(target, pattern, expected, distance, limit, equal) is some(best) { return best }
   }
@@ -80,13 +88,30 @@ fn scan<T>(
   limit: Size,
   equal: pure fn(T, T) -> Bool,
 ) -> Match? {
-  claim if result is some(best) {
-    best.errors <= limit and (best.start - expected).abs() <= distance
+  claim match result {
+    some(best) => best.errors <= limit
+      and is_best(best.start, best.errors, target, pattern, expected, distance, equal)
+    none => has_no_match(target, pattern, expected, distance, limit, equal)
   }
 
   starts = try window(target.size, expected, distance)
   var best: Match? = none
   bitap.each_match(target, pattern, starts.first, starts.last, limit, equal, (start, errors) => {
+    invariant if best is some(leader) {
+      starts.first <= leader.start <= starts.last
+        and leader.errors == fewest_errors(pattern, target[leader.start..], equal) <= limit
+    }
+
+    // Here `start` is the next one that Bitap will look at, whether or not it matches.
+    invariant every other in max(start + 1, starts.first)..=starts.last {
+      other_errors = fewest_errors(pattern, target[other..], equal)
+      if other_errors <= limit {
+        best is some(leader)
+          and is_as_good(leader.start, leader.errors, other, other_errors, expected)
+      }
+    }
+
+    capture(equal)
     found = Match { start, errors }
     if best is some(leader) and leader.rank(expected) < found.rank(expected) { return }
     best = found
@@ -95,9 +120,66 @@ fn scan<T>(
   best
 }
 
+// Does nothing. A closure's invariants can only name a function that the closure's code uses.
+inline fn capture<T>(_equal: pure fn(T, T) -> Bool) {}
+
 // The match with the lowest rank is the best.
 fn Match.rank(self, expected: Int) -> (Int, Int, Int) {
   (@errors, (@start - expected).abs(), @start)
+}
+
+// The claims above are written in terms of these definitions, which are never compiled.
+
+// `start` is within the distance, `errors` is the fewest of any match there, and no other start
+// within the distance is better.
+pub spec fn is_best<T>(
+  start: Int,
+  errors: Int,
+  target: [T],
+  pattern: [T],
+  expected: Int,
+  distance: Int,
+  equal: pure fn(T, T) -> Bool,
+) -> Bool {
+  0 <= start <= target.size
+    and (start - expected).abs() <= distance
+    and errors == fewest_errors(pattern, target[start..], equal)
+    and every other in 0..=target.size {
+      if (other - expected).abs() <= distance {
+        is_as_good(start, errors, other, fewest_errors(pattern, target[other..], equal), expected)
+      }
+    }
+}
+
+// Fewer errors win, then the nearer start, and then the earlier one.
+pub spec fn is_as_good(
+  start: Int,
+  errors: Int,
+  other: Int,
+  other_errors: Int,
+  expected: Int,
+) -> Bool {
+  away = (start - expected).abs()
+  other_away = (other - expected).abs()
+  if errors != other_errors { return errors < other_errors }
+  if away != other_away { return away < other_away }
+  start <= other
+}
+
+// Every start within the distance has more errors than the limit.
+pub spec fn has_no_match<T>(
+  target: [T],
+  pattern: [T],
+  expected: Int,
+  distance: Int,
+  limit: Int,
+  equal: pure fn(T, T) -> Bool,
+) -> Bool {
+  every start in 0..=target.size {
+    if (start - expected).abs() <= distance {
+      fewest_errors(pattern, target[start..], equal) > limit
+    }
+  }
 }
 
 pub spec fn is_at<T>(target: [T], pattern: [T], start: Int, equal: pure fn(T, T) -> Bool) -> Bool {
