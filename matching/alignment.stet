@@ -6,9 +6,9 @@
 // errors allow. Each cell remembers where its best path entered and left the removed elements, so
 // there's nothing to trace back.
 
-part proofs/alignment
+part proofs/alignment, proofs/best_paths
 
-import ./distance { edit_distance }
+import ./distance { edit_distance, fewest_errors }
 
 // The parts of a hunk that are expected in the text, one after another.
 pub data Pieces<T> { before: [T], remove: [T], after: [T] }
@@ -35,25 +35,40 @@ pub fn align<T>(
     path.errors <= limit and path.fits(text, from, pieces, equal)
   }
 
+  claim beats_every_cut(result, limit, text, from, pieces, equal)
+
+  // So cutting the hunk in three costs nothing, and the alignment agrees with the search.
+  spec fewest = fewest_errors(pieces.before + pieces.remove + pieces.after, text[from..], equal)
+  claim if result is some(path) { path.errors == fewest } else { fewest > limit }
+
   var band = Band { first: from - limit, cells: List.filled(2 * limit + 1, none) }
   band.cells[limit] = Alignment { errors: 0, start: from, end: from }
 
   band.cross(text, pieces.before, equal)
+  spec past_before = band
   band.cut(:start)
+  spec at_start = band
   band.cross(text, pieces.remove, equal)
+  spec past_remove = band
   band.cut(:end)
+  spec at_end = band
   band.cross(text, pieces.after, equal)
   prove every i, cell in band.cells {
     if cell is some(path) { path.fits_until(band.first + i, text, from, pieces, equal) }
   }
 
   var best: Alignment? = none
-  for cell in band.cells {
+  for done, cell in band.cells {
     invariant if best is some(path) { path.fits(text, from, pieces, equal) }
+    invariant every i in 0..done { is_no_worse(best, band.cells[i], 0) }
 
     best = better(best, cell)
   }
 
+  proof every_path_is_followed(
+    past_before, at_start, past_remove, at_end, band, best, text, from, pieces, equal,
+  )
+  proof best_cut_has_fewest_errors(best, limit, text, from, pieces, equal)
   if best is some(path) and path.errors <= limit { path } else { none }
 }
 
@@ -61,15 +76,7 @@ type Bound = start | end
 
 // Notes that each path has reached a bound of the removed elements, at the column where it is now.
 fn Band.cut(edit self, bound: Bound) {
-  claim @first == old @first and @cells.size == old @cells.size
-  claim every i, cell in @cells {
-    if cell is some(path) {
-      (old @cells)[i] is some(was)
-        and path.errors == was.errors
-        and path.end == @first + i
-        and path.start == if bound == :start { path.end } else { was.start }
-    }
-  }
+  claim @is_cut(old self, bound)
 
   for i in 0..@cells.size {
     path = @cells[i] else continue
@@ -85,13 +92,21 @@ fn Band.cut(edit self, bound: Bound) {
 // Extends every path through one piece of the hunk.
 fn Band.cross<T>(edit self, text: [T], piece: [T], equal: pure fn(T, T) -> Bool) {
   proved require @is_at_cut(text.size)
+  proved require @pays_to_stray()
+  claim @first == old @first + piece.size and @cells.size == old @cells.size
   claim @follows(old self, piece, text, equal)
+  claim @pays_to_stray()
+  claim @has_best_paths(old self, piece, text, equal)
 
   spec origin = self
   @insert(text.size)
+  proof first_row_is_best(origin, self, piece[..0], text, equal)
   for done, element in piece {
+    invariant @first == origin.first + done and @cells.size == origin.cells.size
     invariant @follows(origin, piece[..done], text, equal)
+    invariant @has_best_paths(origin, piece[..done], text, equal)
 
+    spec above = self
     @consume(text, element, equal)
     spec consumed = self
     @insert(text.size)
@@ -104,12 +119,14 @@ fn Band.cross<T>(edit self, text: [T], piece: [T], equal: pure fn(T, T) -> Bool)
       equal,
       @cells.size,
     )
+    proof next_row_is_best(origin, above, consumed, self, piece[..done + 1], text, equal)
   }
 }
 
 // Moves down a row, by matching, substituting or deleting an element of the hunk.
 fn Band.consume<T>(edit self, text: [T], element: T, equal: pure fn(T, T) -> Bool) {
   claim @is_row_below(old self, element, text, equal)
+  claim @tries_each_step_down(old self, element, text, equal)
 
   for i in 0..@cells.size {
     paired = if text.get(@first + i) is some(found) {
@@ -128,6 +145,7 @@ fn Band.consume<T>(edit self, text: [T], element: T, equal: pure fn(T, T) -> Boo
 // Lets paths move along the row, over elements that were inserted in the text.
 fn Band.insert(edit self, text_size: Size) {
   claim @is_with_insertions(old self, text_size)
+  claim @tries_each_insertion(old self, text_size)
 
   for i in 1..@cells.size {
     if @first + i > text_size { break }
@@ -173,8 +191,51 @@ pub spec fn Alignment.fits_until<T>(
   equal: pure fn(T, T) -> Bool,
 ) -> Bool {
   0 <= from <= @start <= @end <= until <= text.size
-    and edit_distance(pieces.before, text[from..@start], equal)
-        + edit_distance(pieces.remove, text[@start..@end], equal)
-        + edit_distance(pieces.after, text[@end..until], equal)
-      <= @errors
+    and pieces.errors(text, from, @start, @end, until, equal) <= @errors
+}
+
+// The errors that it takes to line the pieces up with the stretches between these bounds.
+pub spec fn Pieces.errors(
+  self,
+  text: [T],
+  from: Int,
+  start: Int,
+  end: Int,
+  until: Int,
+  equal: pure fn(T, T) -> Bool,
+) -> Int {
+  require 0 <= from <= start <= end <= until <= text.size
+
+  edit_distance(@before, text[from..start], equal)
+    + edit_distance(@remove, text[start..end], equal)
+    + edit_distance(@after, text[end..until], equal)
+}
+
+// If any way to line the pieces up from `from` is within the limit, then there's a path, and it's
+// at least as good.
+pub spec fn beats_every_cut<T>(
+  path: Alignment?,
+  limit: Int,
+  text: [T],
+  from: Int,
+  pieces: Pieces<T>,
+  equal: pure fn(T, T) -> Bool,
+) -> Bool {
+  from >= 0 and every start in from..=text.size {
+    every end in start..=text.size {
+      every until in end..=text.size {
+        errors = pieces.errors(text, from, start, end, until, equal)
+        if errors <= limit { is_as_good(path, errors, start, end) }
+      }
+    }
+  }
+}
+
+// There's a path, and it's at least as good as one that has these errors and bounds. Fewer errors
+// win, then the one that removes less, and then the later one.
+pub spec fn is_as_good(cell: Alignment?, errors: Int, start: Int, end: Int) -> Bool {
+  path = cell else return false
+  if path.errors != errors { return path.errors < errors }
+  if path.end - path.start != end - start { return path.end - path.start < end - start }
+  path.start >= start
 }

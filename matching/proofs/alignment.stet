@@ -9,6 +9,19 @@ spec fn Band.is_at_cut(self, text_size: Int) -> Bool {
   }
 }
 
+spec fn Band.is_cut(self, uncut: Band, bound: Bound) -> Bool {
+  @first == uncut.first and @cells.size == uncut.cells.size and every i, cell in @cells {
+    if uncut.cells[i] is some(was) {
+      cell is some(path)
+        and path.errors == was.errors
+        and path.end == @first + i
+        and path.start == if bound == :start { path.end } else { was.start }
+    } else {
+      cell is none
+    }
+  }
+}
+
 // The path continues the one that was in `origin` at its last cut, and has paid for getting from
 // there through the piece to this column.
 spec fn continues<T>(

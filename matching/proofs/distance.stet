@@ -59,3 +59,48 @@ pub proof fn a_copy_has_no_errors<T>(pattern: [T], text: [T], equal: pure fn(T, 
   fewest_from_the_front(pattern, text, equal)
   a_copy_has_no_errors(pattern[1..], text[1..], equal)
 }
+
+// Matching two parts separately is never cheaper than matching the whole.
+pub proof fn parts_cost_no_less<T>(
+  left: [T],
+  right: [T],
+  text: [T],
+  cut: Int,
+  equal: pure fn(T, T) -> Bool,
+) {
+  require 0 <= cut <= text.size
+  decreases right.size + text.size
+  claim edit_distance(left + right, text, equal)
+    <= edit_distance(left, text[..cut], equal) + edit_distance(right, text[cut..], equal)
+
+  r = right.size - 1
+  t = text.size - 1
+  if r >= 0 {
+    prove (left + right)[..left.size + r] == left + right[..r]
+    parts_cost_no_less(left, right[..r], text, cut, equal)
+  }
+
+  if cut <= t { parts_cost_no_less(left, right, text[..t], cut, equal) }
+  if r >= 0 and cut <= t { parts_cost_no_less(left, right[..r], text[..t], cut, equal) }
+}
+
+// Where to cut the text so that matching the two parts costs no more than matching the whole.
+pub spec fn best_cut<T>(left: [T], right: [T], text: [T], equal: pure fn(T, T) -> Bool) -> Int {
+  decreases right.size + text.size
+  claim 0 <= result <= text.size
+  claim edit_distance(left, text[..result], equal) + edit_distance(right, text[result..], equal)
+    <= edit_distance(left + right, text, equal)
+
+  if right.is_empty() or text.is_empty() { return text.size }
+  r = right.size - 1
+  t = text.size - 1
+  prove (left + right)[..left.size + r] == left + right[..r]
+  whole = edit_distance(left + right, text, equal)
+  if whole == edit_distance(left + right[..r], text, equal) + 1 {
+    best_cut(left, right[..r], text, equal)
+  } else if whole == edit_distance(left + right, text[..t], equal) + 1 {
+    best_cut(left, right, text[..t], equal)
+  } else {
+    best_cut(left, right[..r], text[..t], equal)
+  }
+}
