@@ -94,6 +94,18 @@ pub fn apply<T: Copy>(
     if outcome is :applied(place) { is_within_limits(place, target, hunks[i], distance, equal) }
   }
 
+  // Each hunk goes to its best place, or is rejected for just the reason that's given.
+  claim every i, outcome in result.outcomes {
+    if outcome is :rejected(:overlaps(other)) {
+      any place: Placement {
+        belongs_at(place, target, hunks[i], distance, equal)
+          and is_blocked(place, i, other, hunks, result.outcomes)
+      }
+    } else {
+      is_right_alone(outcome, target, hunks[i], distance, equal)
+    }
+  }
+
   // Applied hunks never overlap.
   claim every i, a in result.outcomes {
     every j, b in result.outcomes {
@@ -106,6 +118,7 @@ pub fn apply<T: Copy>(
   // The target is changed only as the applied hunks report.
   claim lists_the_applied(result.order, result.outcomes)
     and are_apart(result.order, result.outcomes)
+    and is_in_sequence(result.order, hunks, result.outcomes)
   claim identical(result.items, spliced(target, hunks, result.outcomes, result.order, target.size))
 
   // With no drift, every hunk is applied just where it says. By the claims above, that's ordinary
@@ -115,7 +128,7 @@ pub fn apply<T: Copy>(
   }
 
   var outcomes = hunks.map(hunk => locate(target, hunk, distance, equal))
-  order = reject_overlaps(edit outcomes, sequence_order(hunks, outcomes))
+  order = reject_overlaps<T>(edit outcomes, sequence_order(hunks, outcomes), proof_only(hunks))
   Patched { items: splice(target, hunks, outcomes, order), outcomes, order }
 }
 
@@ -127,6 +140,7 @@ fn locate<T: Copy>(
   equal: pure fn(T, T) -> Bool,
 ) -> Outcome {
   claim if result is :applied(place) { is_within_limits(place, target, hunk, distance, equal) }
+  claim is_right_alone(result, target, hunk, distance, equal)
   claim if is_in_place(target, hunk, equal) { is_unmoved(result, hunk) }
 
   expected = hunk.position - hunk.before.size
@@ -146,6 +160,18 @@ fn locate<T: Copy>(
 
 // The claims above are written in terms of these definitions, which are never compiled.
 
+// What the hunk expects to find, and where it expects that to start.
+pub spec fn Hunk.pattern(self) -> [T] { @before + @remove + @after }
+pub spec fn Hunk.expected(self) -> Int { @position - @before.size }
+
+spec fn Hunk.pieces(self) -> Pieces<T> {
+  Pieces<T> { before: @before, remove: @remove, after: @after }
+}
+
+spec fn Placement.cuts(self) -> Alignment {
+  Alignment { errors: @errors, start: @start, end: @end }
+}
+
 // The hunk is within the search distance, and really does match there with no more errors than are
 // reported, which are within its budget.
 pub spec fn is_within_limits<T>(
@@ -155,22 +181,91 @@ pub spec fn is_within_limits<T>(
   distance: Size,
   equal: pure fn(T, T) -> Bool,
 ) -> Bool {
-  from = hunk.position - hunk.before.size + place.offset
-  pieces = Pieces<T> { before: hunk.before, remove: hunk.remove, after: hunk.after }
-  cuts = Alignment { errors: place.errors, start: place.start, end: place.end }
   place.offset.abs() <= distance
     and place.errors <= hunk.budget
-    and cuts.fits(target, from, pieces, equal)
+    and place.cuts().fits(target, hunk.expected() + place.offset, hunk.pieces(), equal)
+}
+
+// No match within the distance is better than this one, which is within the hunk's budget, and no
+// way to line the hunk up with it is better than the reported stretch.
+pub spec fn belongs_at<T>(
+  place: Placement,
+  target: [T],
+  hunk: Hunk<T>,
+  distance: Size,
+  equal: pure fn(T, T) -> Bool,
+) -> Bool {
+  from = hunk.expected() + place.offset
+  is_within_limits(place, target, hunk, distance, equal)
+    and search.is_best(from, place.errors, target, hunk.pattern(), hunk.expected(), distance, equal)
+    and alignment.beats_every_cut(place.cuts(), place.errors, target, from, hunk.pieces(), equal)
+}
+
+// This is the outcome of a hunk that has the target to itself.
+pub spec fn is_right_alone<T>(
+  outcome: Outcome,
+  target: [T],
+  hunk: Hunk<T>,
+  distance: Size,
+  equal: pure fn(T, T) -> Bool,
+) -> Bool {
+  is_in_range = -distance <= hunk.expected() <= target.size + distance
+  match outcome {
+    :applied(place) => belongs_at(place, target, hunk, distance, equal)
+    :rejected(:out_of_range) => not is_in_range
+    :rejected(:no_match) => is_in_range
+      and search.has_no_match(target, hunk.pattern(), hunk.expected(), distance, hunk.budget, equal)
+    :rejected(:overlaps(_)) => false
+  }
+}
+
+// The other hunk was applied, and its edit comes first and collides with this hunk's place.
+pub spec fn is_blocked<T>(
+  place: Placement,
+  index: Int,
+  other: Int,
+  hunks: [Hunk<T>],
+  outcomes: [Outcome],
+) -> Bool {
+  other != index
+    and outcomes.get(other) is some(:applied(winner))
+    and winner.start < place.end
+    and place.start < winner.end
+    and comes_first(winner, other, place, index, hunks)
+}
+
+// Edits go by their starts, then shortest first, then by their hunks' positions, and then in the
+// patch's order.
+pub spec fn comes_first<T>(
+  a: Placement,
+  a_index: Int,
+  b: Placement,
+  b_index: Int,
+  hunks: [Hunk<T>],
+) -> Bool {
+  a_hunk = hunks.get(a_index) else return false
+  b_hunk = hunks.get(b_index) else return false
+  if a.start != b.start { return a.start < b.start }
+  if a.end != b.end { return a.end < b.end }
+  if a_hunk.position != b_hunk.position { return a_hunk.position < b_hunk.position }
+  a_index < b_index
+}
+
+// The applied hunks are listed in the order of their edits.
+pub spec fn is_in_sequence<T>(order: [Size], hunks: [Hunk<T>], outcomes: [Outcome]) -> Bool {
+  every i in 0..order.size {
+    every j in 0..i {
+      if outcomes.get(order[j]) is some(:applied(earlier))
+          and outcomes.get(order[i]) is some(:applied(later)) {
+        comes_first(earlier, order[j], later, order[i], hunks)
+      }
+    }
+  }
 }
 
 // The target has the hunk's context and removed elements exactly where the hunk expects them.
 pub spec fn is_in_place<T>(target: [T], hunk: Hunk<T>, equal: pure fn(T, T) -> Bool) -> Bool {
-  search.is_at(
-    target,
-    hunk.before + hunk.remove + hunk.after,
-    hunk.position - hunk.before.size,
-    equal,
-  )
+  search.is_at(target, hunk.pattern(), hunk.expected(), equal)
 }
 
 // Ordinary patching also needs this. The hunks' contexts may still overlap.

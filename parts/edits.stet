@@ -9,7 +9,7 @@ fn sequence_order<T>(hunks: [Hunk<T>], outcomes: [Outcome]) -> List<Size> {
   claim every index in result { index < hunks.size }
   claim every index in 0..hunks.size { result.has(index) }
   claim has_no_repeats(result)
-  claim is_sorted_by_place(result, outcomes)
+  claim is_in_sequence(result, hunks, outcomes)
 
   var order = List<Size>.filled_by(hunks.size, index => index)
   order.sort_by(index => match outcomes[index] {
@@ -22,32 +22,50 @@ fn sequence_order<T>(hunks: [Hunk<T>], outcomes: [Outcome]) -> List<Size> {
 
 // Goes through the hunks in the given order, and rejects each whose edit starts before the last one
 // that was kept has ended. Returns the ones that are kept.
-fn reject_overlaps(edit outcomes: [Outcome], order: [Size]) -> List<Size> {
+fn reject_overlaps<T>(
+  edit outcomes: [Outcome],
+  order: [Size],
+  hunks: ProofOnly<List<Hunk<T>>>,
+) -> List<Size> {
   proved require every index in order { index < outcomes.size }
   proved require every index in 0..outcomes.size { order.has(index) }
   proved require has_no_repeats(order)
-  proved require is_sorted_by_place(order, outcomes)
+  proved require is_in_sequence(order, hunks, outcomes)
   proved require every outcome in outcomes {
     if outcome is :applied(place) { place.start <= place.end }
   }
 
   claim outcomes.size == old outcomes.size
   claim every i, outcome in outcomes {
-    outcome == (old outcomes)[i] or has_lost_its_place(i, old outcomes, outcomes)
+    outcome == (old outcomes)[i] or has_lost_its_place(i, hunks, old outcomes, outcomes)
   }
 
   claim lists_the_applied(result, outcomes)
   claim are_apart(result, outcomes)
+  claim is_in_sequence(result, hunks, outcomes)
 
   var kept = List<Size>(), free_from = 0
   for done, index in order {
+    invariant outcomes.size == old outcomes.size
+    invariant every later in done..order.size {
+      outcomes[order[later]] == (old outcomes)[order[later]]
+    }
+
+    invariant every i, outcome in outcomes {
+      outcome == (old outcomes)[i]
+        or (outcome is :rejected(:overlaps(other))
+          and kept.has(other)
+          and (old outcomes)[i] is :applied(place)
+          and is_blocked(place, i, other, hunks, old outcomes))
+    }
+
     // This is why only the last edit that was kept has to be looked at.
     invariant every i in kept {
       i < outcomes.size and outcomes[i] is :applied(place) and place.end <= free_from
     }
 
     invariant every i in kept {
-      every later in done..order.size { order[later] != i }
+      any earlier in 0..done { order[earlier] == i }
     }
 
     invariant every earlier in 0..done {
@@ -55,14 +73,21 @@ fn reject_overlaps(edit outcomes: [Outcome], order: [Size]) -> List<Size> {
     }
 
     invariant if kept.last() is some(last) {
-      outcomes[last] is :applied(place)
-        and place.end == free_from
-        and any earlier in 0..done { order[earlier] == last }
+      outcomes[last] is :applied(place) and place.end == free_from
     } else {
       free_from == 0
     }
 
+    invariant is_in_sequence(kept, hunks, old outcomes)
+
     :applied(place) = outcomes[index] else continue
+    prove place.start <= place.end
+    prove every i in kept {
+      i != index
+        and (old outcomes)[i] is :applied(earlier)
+        and comes_first(earlier, i, place, index, hunks)
+    }
+
     if place.start < free_from {
       outcomes[index] = :rejected(:overlaps(kept[kept.size - 1]))
     } else {
@@ -95,24 +120,15 @@ fn splice<T: Copy>(target: [T], hunks: [Hunk<T>], outcomes: [Outcome], order: [S
   items
 }
 
-spec fn is_sorted_by_place(order: [Size], outcomes: [Outcome]) -> Bool {
-  every i in 0..order.size {
-    every j in 0..i {
-      if outcomes.get(order[j]) is some(:applied(earlier))
-          and outcomes.get(order[i]) is some(:applied(later)) {
-        earlier.start < later.start or (earlier.start == later.start and earlier.end <= later.end)
-      }
-    }
-  }
-}
-
-// The hunk is rejected for an overlap, and the place that was found for it does overlap that of the
-// hunk that it names.
-spec fn has_lost_its_place(index: Int, found: [Outcome], outcomes: [Outcome]) -> Bool {
+// The hunk is rejected for an overlap, and the hunk that it names does block the place that was
+// found for it.
+spec fn has_lost_its_place<T>(
+  index: Int,
+  hunks: [Hunk<T>],
+  found: [Outcome],
+  outcomes: [Outcome],
+) -> Bool {
   outcomes.get(index) is some(:rejected(:overlaps(other)))
-    and other != index
-    and found.get(index) is some(:applied(loser))
-    and found.get(other) is some(:applied(winner))
-    and winner.start < loser.end
-    and loser.start < winner.end
+    and found.get(index) is some(:applied(place))
+    and is_blocked(place, index, other, hunks, outcomes)
 }
