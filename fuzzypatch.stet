@@ -2,7 +2,7 @@
 
 pub module
 
-part parts/edits
+part parts/definitions, parts/edits
 
 import ./matching/alignment { Alignment, Pieces }
 import ./matching/search
@@ -156,174 +156,4 @@ fn locate<T: Copy>(
   ) else panic("a match can be aligned with as few errors as Bitap counted")
 
   :applied(Placement { offset: found.start - expected, errors, start, end })
-}
-
-// The claims above are written in terms of these definitions, which are never compiled.
-
-// What the hunk expects to find, and where it expects that to start.
-pub spec fn Hunk.pattern(self) -> [T] { @before + @remove + @after }
-pub spec fn Hunk.expected(self) -> Int { @position - @before.size }
-
-spec fn Hunk.pieces(self) -> Pieces<T> {
-  Pieces<T> { before: @before, remove: @remove, after: @after }
-}
-
-spec fn Placement.cuts(self) -> Alignment {
-  Alignment { errors: @errors, start: @start, end: @end }
-}
-
-// The hunk is within the search distance, and really does match there with no more errors than are
-// reported, which are within its budget.
-pub spec fn is_within_limits<T>(
-  place: Placement,
-  target: [T],
-  hunk: Hunk<T>,
-  distance: Size,
-  equal: pure fn(T, T) -> Bool,
-) -> Bool {
-  place.offset.abs() <= distance
-    and place.errors <= hunk.budget
-    and place.cuts().fits(target, hunk.expected() + place.offset, hunk.pieces(), equal)
-}
-
-// No match within the distance is better than this one, which is within the hunk's budget, and no
-// way to line the hunk up with it is better than the reported stretch.
-pub spec fn belongs_at<T>(
-  place: Placement,
-  target: [T],
-  hunk: Hunk<T>,
-  distance: Size,
-  equal: pure fn(T, T) -> Bool,
-) -> Bool {
-  from = hunk.expected() + place.offset
-  is_within_limits(place, target, hunk, distance, equal)
-    and search.is_best(from, place.errors, target, hunk.pattern(), hunk.expected(), distance, equal)
-    and alignment.beats_every_cut(place.cuts(), place.errors, target, from, hunk.pieces(), equal)
-}
-
-// This is the outcome of a hunk that has the target to itself.
-pub spec fn is_right_alone<T>(
-  outcome: Outcome,
-  target: [T],
-  hunk: Hunk<T>,
-  distance: Size,
-  equal: pure fn(T, T) -> Bool,
-) -> Bool {
-  is_in_range = -distance <= hunk.expected() <= target.size + distance
-  match outcome {
-    :applied(place) => belongs_at(place, target, hunk, distance, equal)
-    :rejected(:out_of_range) => not is_in_range
-    :rejected(:no_match) => is_in_range
-      and search.has_no_match(target, hunk.pattern(), hunk.expected(), distance, hunk.budget, equal)
-    :rejected(:overlaps(_)) => false
-  }
-}
-
-// The other hunk was applied, and its edit comes first and collides with this hunk's place.
-pub spec fn is_blocked<T>(
-  place: Placement,
-  index: Int,
-  other: Int,
-  hunks: [Hunk<T>],
-  outcomes: [Outcome],
-) -> Bool {
-  other != index
-    and outcomes.get(other) is some(:applied(winner))
-    and winner.start < place.end
-    and place.start < winner.end
-    and comes_first(winner, other, place, index, hunks)
-}
-
-// Edits go by their starts, then shortest first, then by their hunks' positions, and then in the
-// patch's order.
-pub spec fn comes_first<T>(
-  a: Placement,
-  a_index: Int,
-  b: Placement,
-  b_index: Int,
-  hunks: [Hunk<T>],
-) -> Bool {
-  a_hunk = hunks.get(a_index) else return false
-  b_hunk = hunks.get(b_index) else return false
-  if a.start != b.start { return a.start < b.start }
-  if a.end != b.end { return a.end < b.end }
-  if a_hunk.position != b_hunk.position { return a_hunk.position < b_hunk.position }
-  a_index < b_index
-}
-
-// The applied hunks are listed in the order of their edits.
-pub spec fn is_in_sequence<T>(order: [Size], hunks: [Hunk<T>], outcomes: [Outcome]) -> Bool {
-  every i in 0..order.size {
-    every j in 0..i {
-      if outcomes.get(order[j]) is some(:applied(earlier))
-          and outcomes.get(order[i]) is some(:applied(later)) {
-        comes_first(earlier, order[j], later, order[i], hunks)
-      }
-    }
-  }
-}
-
-// The target has the hunk's context and removed elements exactly where the hunk expects them.
-pub spec fn is_in_place<T>(target: [T], hunk: Hunk<T>, equal: pure fn(T, T) -> Bool) -> Bool {
-  search.is_at(target, hunk.pattern(), hunk.expected(), equal)
-}
-
-// Ordinary patching also needs this. The hunks' contexts may still overlap.
-pub spec fn are_disjoint<T>(hunks: [Hunk<T>]) -> Bool {
-  every i, a in hunks {
-    every j, b in hunks {
-      i == j or a.position + a.remove.size <= b.position or b.position + b.remove.size <= a.position
-    }
-  }
-}
-
-pub spec fn is_unmoved<T>(outcome: Outcome, hunk: Hunk<T>) -> Bool {
-  outcome is :applied(place)
-    and place.offset == 0
-    and place.errors == 0
-    and place.start == hunk.position
-    and place.end == hunk.position + hunk.remove.size
-}
-
-spec fn has_no_repeats(order: [Size]) -> Bool {
-  every i in 0..order.size {
-    every j in 0..i { order[j] != order[i] }
-  }
-}
-
-pub spec fn lists_the_applied(order: [Size], outcomes: [Outcome]) -> Bool {
-  has_no_repeats(order)
-    and (every index in order { index < outcomes.size and outcomes[index] is :applied(_) })
-    and every index, outcome in outcomes {
-      if outcome is :applied(_) { order.has(index) }
-    }
-}
-
-// Each edit in the order ends before any later one starts.
-pub spec fn are_apart(order: [Size], outcomes: [Outcome]) -> Bool {
-  every i in 0..order.size {
-    every j in 0..i {
-      outcomes.get(order[j]) is some(:applied(earlier))
-        and outcomes.get(order[i]) is some(:applied(later))
-        and earlier.end <= later.start
-    }
-  }
-}
-
-// target[..until], with each listed hunk's insertion in place of the stretch that it reports.
-pub spec fn spliced<T>(
-  target: [T],
-  hunks: [Hunk<T>],
-  outcomes: [Outcome],
-  order: [Size],
-  until: Int,
-) -> [T] {
-  if not (0 <= until <= target.size) { return [] }
-  last = order.last() else return target[..until]
-  hunk = hunks.get(last) else return []
-  some(:applied(place)) = outcomes.get(last) else return []
-  if place.end > until { return [] }
-  spliced(target, hunks, outcomes, order[..order.size - 1], place.start)
-    + hunk.insert
-    + target[place.end..until]
 }
