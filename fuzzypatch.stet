@@ -2,7 +2,7 @@
 
 pub module
 
-part parts/definitions, parts/edits
+part parts/definitions, parts/edits, parts/proofs
 
 import ./matching/alignment { Alignment, Pieces }
 import ./matching/search
@@ -31,6 +31,11 @@ pub fn Hunk.from_edit<T: Copy>(
   budget: Size,
 ) -> Hunk<T> {
   require start <= end <= original.size
+  claim result.position == start and result.budget == budget
+  claim identical(result.before[..], original[max(start - context, 0)..start])
+    and identical(result.remove[..], original[start..end])
+    and identical(result.after[..], original[end..min(end + context, original.size)])
+    and identical(result.insert[..], insert)
 
   Hunk {
     position: start,
@@ -121,14 +126,16 @@ pub fn apply<T: Copy>(
     and is_in_sequence(result.order, hunks, result.outcomes)
   claim identical(result.items, spliced(target, hunks, result.outcomes, result.order, target.size))
 
-  // With no drift, every hunk is applied just where it says. By the claims above, that's ordinary
-  // patching.
+  // With no drift, every hunk is applied just where it says, and the result is ordinary patching's.
   claim if (every hunk in hunks { is_in_place(target, hunk, equal) }) and are_disjoint(hunks) {
-    every i, outcome in result.outcomes { is_unmoved(outcome, hunks[i]) }
+    (every i, outcome in result.outcomes { is_unmoved(outcome, hunks[i]) })
+      and is_plain_order(result.order, hunks)
+      and identical(result.items, patched_plainly(target, hunks, result.order))
   }
 
   var outcomes = hunks.map(hunk => locate(target, hunk, distance, equal))
   order = reject_overlaps<T>(edit outcomes, sequence_order(hunks, outcomes), proof_only(hunks))
+  proof unmoved_hunks_patch_plainly(target, hunks, outcomes, order)
   Patched { items: splice(target, hunks, outcomes, order), outcomes, order }
 }
 

@@ -11,3 +11,21 @@ pub fn apply_with_any_relation(
 ) -> Patched<Int> {
   fuzzypatch.apply(target, hunks, distance, (a, b) => relation.has((a, b)))
 }
+
+// A hunk that's made from an edit makes just that edit to the original, whatever its context and
+// budget, and however repetitive the original is.
+pub fn edit_by_patching(
+  original: [Int],
+  start: Size,
+  end: Size,
+  insert: [Int],
+  context: Size,
+  budget: Size,
+  distance: Size,
+) -> List<Int> {
+  require start <= end <= original.size
+  claim result == original[..start] + insert + original[end..]
+
+  hunk = Hunk.from_edit(original, start, end, insert, context, budget)
+  fuzzypatch.apply(original, [hunk], distance, (a, b) => a == b).items
+}

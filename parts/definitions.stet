@@ -127,6 +127,35 @@ pub spec fn is_unmoved<T>(outcome: Outcome, hunk: Hunk<T>) -> Bool {
     and place.end == hunk.position + hunk.remove.size
 }
 
+// The order has each hunk once, by position. At one position, insertions come in the patch's order,
+// and then any hunk that removes something.
+pub spec fn is_plain_order<T>(order: [Size], hunks: [Hunk<T>]) -> Bool {
+  (every index in order { index < hunks.size })
+    and (every index in 0..hunks.size { order.has(index) })
+    and every i in 0..order.size {
+      every j in 0..i {
+        a = hunks[order[j]]
+        b = hunks[order[i]]
+        a.position < b.position
+          or (a.position == b.position
+            and a.remove.is_empty()
+            and (b.remove.size > 0 or order[j] < order[i]))
+      }
+    }
+}
+
+// Ordinary patching, which makes each edit at its own position, from the last to the first.
+pub spec fn patched_plainly<T>(items: [T], hunks: [Hunk<T>], order: [Size]) -> [T] {
+  decreases order.size
+
+  last = order.last() else return items
+  hunk = hunks.get(last) else return []
+  end = hunk.position + hunk.remove.size
+  if end > items.size { return [] }
+  edited = items[..hunk.position] + hunk.insert + items[end..]
+  patched_plainly(edited, hunks, order[..order.size - 1])
+}
+
 spec fn has_no_repeats(order: [Size]) -> Bool {
   every i in 0..order.size {
     every j in 0..i { order[j] != order[i] }

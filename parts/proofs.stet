@@ -1,0 +1,60 @@
+// Lemmas for the claims on `apply`.
+
+part of fuzzypatch
+
+proof fn unmoved_hunks_patch_plainly<T>(
+  target: [T],
+  hunks: [Hunk<T>],
+  outcomes: [Outcome],
+  order: [Size],
+) {
+  require outcomes.size == hunks.size and lists_the_applied(order, outcomes)
+  require are_apart(order, outcomes) and is_in_sequence(order, hunks, outcomes)
+  require every outcome in outcomes {
+    if outcome is :applied(place) { place.end <= target.size }
+  }
+
+  claim if every i, outcome in outcomes { is_unmoved(outcome, hunks[i]) } {
+    is_plain_order(order, hunks)
+      and identical(
+        patched_plainly(target, hunks, order),
+        spliced(target, hunks, outcomes, order, target.size),
+      )
+  }
+
+  if every i, outcome in outcomes { is_unmoved(outcome, hunks[i]) } {
+    plain_edits_are_spliced(target, hunks, outcomes, order, target.size, [])
+  }
+}
+
+// Edits that end by `until` leave the rest alone, whatever has been done to it.
+proof fn plain_edits_are_spliced<T>(
+  target: [T],
+  hunks: [Hunk<T>],
+  outcomes: [Outcome],
+  order: [Size],
+  until: Int,
+  rest: [T],
+) {
+  require 0 <= until <= target.size and outcomes.size == hunks.size and are_apart(order, outcomes)
+  require every i, outcome in outcomes { is_unmoved(outcome, hunks[i]) }
+  require every index in order {
+    outcomes.get(index) is some(:applied(place)) and place.end <= until
+  }
+
+  decreases order.size
+  claim identical(
+    patched_plainly(target[..until] + rest, hunks, order),
+    spliced(target, hunks, outcomes, order, until) + rest,
+  )
+
+  if order.last() is some(last) and outcomes[last] is :applied(place) {
+    items = target[..until] + rest
+    longer = hunks[last].insert + target[place.end..until] + rest
+    prove identical(
+      items[..place.start] + hunks[last].insert + items[place.end..],
+      target[..place.start] + longer,
+    )
+    plain_edits_are_spliced(target, hunks, outcomes, order[..order.size - 1], place.start, longer)
+  }
+}
