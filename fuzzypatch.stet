@@ -5,6 +5,7 @@ pub module
 part parts/definitions, parts/edits, parts/proofs
 
 import ./matching/alignment { Alignment, Pieces }
+import ./matching/distance { a_copy_has_no_errors, fewest_errors, no_errors_make_a_copy }
 import ./matching/search
 
 // One edit, described in terms of the sequence that the patch was made for.
@@ -111,6 +112,13 @@ pub fn apply<T: Copy>(
     }
   }
 
+  // Whatever counts as best, an intact copy is never passed over, and a hunk never destroys more
+  // than its errors admit to.
+  claim every i, outcome in result.outcomes {
+    takes_any_intact_copy(outcome, target, hunks[i], distance, equal)
+      and if outcome is :applied(place) { removes_what_it_meant_to(place, target, hunks[i], equal) }
+  }
+
   // Applied hunks never overlap.
   claim every i, a in result.outcomes {
     every j, b in result.outcomes {
@@ -148,6 +156,16 @@ fn locate<T: Copy>(
 ) -> Outcome {
   claim if result is :applied(place) { is_within_limits(place, target, hunk, distance, equal) }
   claim is_right_alone(result, target, hunk, distance, equal)
+  claim takes_any_intact_copy(result, target, hunk, distance, equal) by {
+    intact_copies_are_taken(result, target, hunk, distance, equal)
+  }
+
+  claim if result is :applied(place) { removes_what_it_meant_to(place, target, hunk, equal) } by {
+    if result is :applied(place) {
+      only_errors_change_the_removal(place, target, hunk, distance, equal)
+    }
+  }
+
   claim if is_in_place(target, hunk, equal) { is_unmoved(result, hunk) }
 
   expected = hunk.position - hunk.before.size

@@ -61,6 +61,34 @@ pub spec fn is_right_alone<T>(
   }
 }
 
+// If all that the hunk expects is somewhere within the distance, it's applied with no errors,
+// unless another hunk is in its way.
+pub spec fn takes_any_intact_copy<T>(
+  outcome: Outcome,
+  target: [T],
+  hunk: Hunk<T>,
+  distance: Size,
+  equal: pure fn(T, T) -> Bool,
+) -> Bool {
+  every start in hunk.expected() - distance..=hunk.expected() + distance {
+    if search.is_at(target, hunk.pattern(), start, equal) {
+      (outcome is :applied(place) and place.errors == 0) or outcome is :rejected(:overlaps(_))
+    }
+  }
+}
+
+// The replaced stretch is the size of the hunk's removal, give or take its errors. With no errors,
+// it's just those elements.
+pub spec fn removes_what_it_meant_to<T>(
+  place: Placement,
+  target: [T],
+  hunk: Hunk<T>,
+  equal: pure fn(T, T) -> Bool,
+) -> Bool {
+  (place.end - place.start - hunk.remove.size).abs() <= place.errors
+    and (place.errors > 0 or search.is_at(target, hunk.remove, place.start, equal))
+}
+
 // The other hunk was applied, and its edit comes first and collides with this hunk's place.
 pub spec fn is_blocked<T>(
   place: Placement,

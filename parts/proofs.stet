@@ -2,6 +2,57 @@
 
 part of fuzzypatch
 
+// The claims leave no choice of place. So a hunk that's rejected for an overlap was blocked at the
+// very place where it would have been applied alone.
+pub proof fn a_hunk_belongs_at_one_place<T>(
+  one: Placement,
+  other: Placement,
+  target: [T],
+  hunk: Hunk<T>,
+  distance: Size,
+  equal: pure fn(T, T) -> Bool,
+) {
+  require belongs_at(one, target, hunk, distance, equal)
+  require belongs_at(other, target, hunk, distance, equal)
+  claim one == other
+
+  prove one.offset == other.offset and one.errors == other.errors
+}
+
+proof fn intact_copies_are_taken<T>(
+  outcome: Outcome,
+  target: [T],
+  hunk: Hunk<T>,
+  distance: Size,
+  equal: pure fn(T, T) -> Bool,
+) {
+  require is_right_alone(outcome, target, hunk, distance, equal)
+  claim takes_any_intact_copy(outcome, target, hunk, distance, equal)
+
+  prove every start in 0..=target.size {
+    if search.is_at(target, hunk.pattern(), start, equal) {
+      fewest_errors(hunk.pattern(), target[start..], equal) == 0
+    }
+  } by {
+    a_copy_has_no_errors(hunk.pattern(), target[start..], equal)
+  }
+}
+
+proof fn only_errors_change_the_removal<T>(
+  place: Placement,
+  target: [T],
+  hunk: Hunk<T>,
+  distance: Size,
+  equal: pure fn(T, T) -> Bool,
+) {
+  require is_within_limits(place, target, hunk, distance, equal)
+  claim removes_what_it_meant_to(place, target, hunk, equal)
+
+  if place.errors == 0 {
+    no_errors_make_a_copy(hunk.remove, target[place.start..place.end], equal)
+  }
+}
+
 proof fn unmoved_hunks_patch_plainly<T>(
   target: [T],
   hunks: [Hunk<T>],

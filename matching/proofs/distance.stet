@@ -60,6 +60,16 @@ pub proof fn a_copy_has_no_errors<T>(pattern: [T], text: [T], equal: pure fn(T, 
   a_copy_has_no_errors(pattern[1..], text[1..], equal)
 }
 
+pub proof fn no_errors_make_a_copy<T>(pattern: [T], text: [T], equal: pure fn(T, T) -> Bool) {
+  require edit_distance(pattern, text, equal) == 0
+  decreases pattern.size
+  claim pattern.size == text.size and every i, element in pattern { equal(element, text[i]) }
+
+  if pattern.size > 0 {
+    no_errors_make_a_copy(pattern[..pattern.size - 1], text[..text.size - 1], equal)
+  }
+}
+
 // Matching two parts separately is never cheaper than matching the whole.
 pub proof fn parts_cost_no_less<T>(
   left: [T],
