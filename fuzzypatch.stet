@@ -5,6 +5,7 @@ pub module
 part parts/definitions, parts/edits, parts/proofs
 
 import ./matching/alignment { Alignment, Pieces }
+import ./matching/bitap
 import ./matching/distance { a_copy_has_no_errors, fewest_errors, no_errors_make_a_copy }
 import ./matching/search
 
@@ -94,6 +95,10 @@ pub fn apply<T: Copy>(
   distance: Size,
   equal: pure fn(T, T) -> Bool,
 ) -> Patched<T> {
+  // The exception needs a hunk of more than 2^34 elements.
+  claim never panics except [bitap.too_large]
+  claim terminates
+
   // Every hunk is reported, and none is applied beyond its limits.
   claim result.outcomes.size == hunks.size
   claim every i, outcome in result.outcomes {
@@ -154,6 +159,8 @@ fn locate<T: Copy>(
   distance: Size,
   equal: pure fn(T, T) -> Bool,
 ) -> Outcome {
+  claim never panics except [bitap.too_large]
+  claim terminates
   claim if result is :applied(place) { is_within_limits(place, target, hunk, distance, equal) }
   claim is_right_alone(result, target, hunk, distance, equal)
   claim takes_any_intact_copy(result, target, hunk, distance, equal) by {

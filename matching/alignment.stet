@@ -31,6 +31,8 @@ pub fn align<T>(
   equal: pure fn(T, T) -> Bool,
 ) -> Alignment? {
   require from <= text.size
+  claim never panics
+  claim terminates
   claim if result is some(path) {
     path.errors <= limit and path.fits(text, from, pieces, equal)
   }
@@ -76,6 +78,8 @@ type Bound = start | end
 
 // Notes that each path has reached a bound of the removed elements, at the column where it is now.
 fn Band.cut(edit self, bound: Bound) {
+  proved require @is_in_the_text()
+  claim never panics
   claim @is_cut(old self, bound)
 
   for i in 0..@cells.size {
@@ -93,6 +97,9 @@ fn Band.cut(edit self, bound: Bound) {
 fn Band.cross<T>(edit self, text: [T], piece: [T], equal: pure fn(T, T) -> Bool) {
   proved require @is_at_cut(text.size)
   proved require @pays_to_stray()
+  proved require @is_bounded() and @first + piece.size <= far
+  claim never panics
+  claim @is_bounded()
   claim @first == old @first + piece.size and @cells.size == old @cells.size
   claim @follows(old self, piece, text, equal)
   claim @pays_to_stray()
@@ -103,6 +110,7 @@ fn Band.cross<T>(edit self, text: [T], piece: [T], equal: pure fn(T, T) -> Bool)
   proof first_row_is_best(origin, self, piece[..0], text, equal)
   for done, element in piece {
     invariant @first == origin.first + done and @cells.size == origin.cells.size
+    invariant @is_bounded()
     invariant @follows(origin, piece[..done], text, equal)
     invariant @has_best_paths(origin, piece[..done], text, equal)
 
@@ -125,6 +133,9 @@ fn Band.cross<T>(edit self, text: [T], piece: [T], equal: pure fn(T, T) -> Bool)
 
 // Moves down a row, by matching, substituting or deleting an element of the hunk.
 fn Band.consume<T>(edit self, text: [T], element: T, equal: pure fn(T, T) -> Bool) {
+  proved require @is_bounded() and @first < far
+  claim never panics
+  claim @is_bounded()
   claim @is_row_below(old self, element, text, equal)
   claim @tries_each_step_down(old self, element, text, equal)
 
@@ -144,10 +155,15 @@ fn Band.consume<T>(edit self, text: [T], element: T, equal: pure fn(T, T) -> Boo
 
 // Lets paths move along the row, over elements that were inserted in the text.
 fn Band.insert(edit self, text_size: Size) {
+  proved require @is_bounded()
+  claim never panics
+  claim @is_bounded()
   claim @is_with_insertions(old self, text_size)
   claim @tries_each_insertion(old self, text_size)
 
   for i in 1..@cells.size {
+    invariant @is_bounded()
+
     if @first + i > text_size { break }
     @cells[i] = better(@cells[i], with_errors(@cells[i - 1], 1))
   }

@@ -77,11 +77,13 @@ pub fn each_match<T>(
 }
 
 fn Scanner.new(pattern_size: Size, limit: Size) -> Scanner {
+  claim never panics except [too_large]
   claim result.row_count == limit + 1 and result.is_new(pattern_size)
 
   row_count = limit + 1
   word_count = pattern_size / bits_per_word + 1
-  var blocks = List.filled((word_count + 1) * row_count, u64(0))
+  size = (word_count + 1).checked_mul(row_count) else too_large(max(pattern_size, limit))
+  var blocks = List.filled(size, u64(0))
   blocks[..row_count].fill(1 << bits_per_word)
 
   // Before anything is read, the only way to match i elements is to delete them all.
@@ -118,6 +120,14 @@ fn Scanner.new(pattern_size: Size, limit: Size) -> Scanner {
   }
 
   Scanner { row_count, word_count, blocks, live, was_live: [] }
+}
+
+// The scanner's size overflows, which is long after it has outgrown any machine's memory. The
+// parameter is there so that the caller has to prove how long a pattern or a limit that takes.
+pub fn too_large(_elements: Size) -> never {
+  proved require _elements > 1 << 34
+
+  panic("the search needs more memory than can be addressed")
 }
 
 // A word with bits 0 to `highest` set, or as many of those as it has.
@@ -167,6 +177,8 @@ fn Scanner.advance_later_words<T>(
   proved require @has_advanced(1, pattern, text, equal)
   proved require is_row(first_bits, 0, @row_count - 1, pattern, text, equal)
   proved require lists_live_words(@live, @word_count, @row_count - 1, pattern, text[1..], equal)
+  claim never panics
+  claim terminates
   claim @row_count == old @row_count and @has_read(pattern, text, equal)
 
   swap(edit @live, edit @was_live)
@@ -209,6 +221,7 @@ inline fn Scanner.advance<T>(
 ) -> u64 {
   proved require text.size > 0 and identical(text[0], element)
   proved require word < @word_count and @has_advanced(word, pattern, text, equal)
+  claim never panics
   claim identical(self, Scanner { ..old self, blocks: @blocks })
   claim @has_advanced(word + 1, pattern, text, equal)
   claim is_row(result, word, @row_count - 1, pattern, text, equal)
@@ -233,6 +246,7 @@ inline fn compare_last<T>(
   equal: pure fn(T, T) -> Bool,
 ) -> u64 {
   proved require count <= 64
+  claim never panics
   claim is_mask(result, count, pattern, element, equal)
 
   needed = min(count, pattern.size)
@@ -294,6 +308,7 @@ fn advance_rows(previous_word: [u64], edit rows: [u64], mask: u64) -> u64 {
 // The fewest errors with which the whole pattern matches here, if that's within the limit.
 fn Scanner.errors(self, pattern_size: Size) -> Size? {
   proved require @fits(pattern_size)
+  claim never panics
   spec bit = pattern_size % bits_per_word
   spec last_block = @block(@word_count - 1)
   claim if result is some(errors) {

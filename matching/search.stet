@@ -11,12 +11,15 @@ const growth = 4
 // A narrower search than this would save too little to pay for setting it up.
 const first_radius = 64
 
+// Where a pattern is expected to start, which may be outside the target.
+pub type Position = Int where -(1 << 56) <= it <= 1 << 56
+
 pub data Match { start: Size, errors: Size }
 
 // The starts that are inside the target, and within `distance` of the expected one.
 pub data Window { first: Size, last: Size } where first <= last
 
-pub fn window(target_size: Size, expected: Int, distance: Size) -> Window? {
+pub fn window(target_size: Size, expected: Position, distance: Size) -> Window? {
   first = max(expected - distance, 0)
   last = min(expected + distance, target_size)
   if first <= last { Window { first, last } } else { none }
@@ -27,11 +30,13 @@ pub fn window(target_size: Size, expected: Int, distance: Size) -> Window? {
 pub fn best_match<T>(
   target: [T],
   pattern: [T],
-  expected: Int,
+  expected: Position,
   distance: Size,
   budget: Size,
   equal: pure fn(T, T) -> Bool,
 ) -> Match? {
+  claim never panics except [bitap.too_large]
+  claim terminates
   claim match result {
     some(best) => best.errors <= budget
       and is_best(best.start, best.errors, target, pattern, expected, distance, equal)
@@ -50,6 +55,9 @@ pub fn best_match<T>(
   // Nothing further away can beat an exact match, so the search for one works outward.
   var radius = min(max(first_radius, pattern.size), distance)
   loop {
+    invariant radius == distance or 0 < radius < distance
+    decreases distance - radius
+
     if scan(target, pattern, expected, radius, 0, equal) is some(exact) { return exact }
     if radius == distance { break }
     radius = min(radius * growth, distance)
@@ -83,11 +91,14 @@ fn occurs_at<T>(target: [T], pattern: [T], start: Int, equal: pure fn(T, T) -> B
 fn scan<T>(
   target: [T],
   pattern: [T],
-  expected: Int,
+  expected: Position,
   distance: Size,
   limit: Size,
   equal: pure fn(T, T) -> Bool,
 ) -> Match? {
+  proved require limit <= pattern.size  // So only a long pattern can be too large.
+  claim never panics except [bitap.too_large]
+  claim terminates
   claim match result {
     some(best) => best.errors <= limit
       and is_best(best.start, best.errors, target, pattern, expected, distance, equal)
@@ -124,7 +135,7 @@ fn scan<T>(
 inline fn capture<T>(_equal: pure fn(T, T) -> Bool) {}
 
 // The match with the lowest rank is the best.
-fn Match.rank(self, expected: Int) -> (Int, Int, Int) {
+fn Match.rank(self, expected: Position) -> (Int, Int, Int) {
   (@errors, (@start - expected).abs(), @start)
 }
 

@@ -5,6 +5,8 @@ part of fuzzypatch
 // Returns the hunks' indexes, sorted by where their edits fall. Insertions that drift has brought
 // together keep their original order, and since the sort is stable, other ties keep the patch's.
 fn sequence_order<T>(hunks: [Hunk<T>], outcomes: [Outcome]) -> List<Size> {
+  proved require outcomes.size == hunks.size
+  claim never panics
   claim result.size == hunks.size
   claim every index in result { index < hunks.size }
   claim every index in 0..hunks.size { result.has(index) }
@@ -35,6 +37,7 @@ fn reject_overlaps<T>(
     if outcome is :applied(place) { place.start <= place.end }
   }
 
+  claim never panics
   claim outcomes.size == old outcomes.size
   claim every i, outcome in outcomes {
     outcome == (old outcomes)[i] or has_lost_its_place(i, hunks, old outcomes, outcomes)
@@ -101,11 +104,13 @@ fn reject_overlaps<T>(
 
 // Copies the target, with the edits of the listed hunks made in it.
 fn splice<T: Copy>(target: [T], hunks: [Hunk<T>], outcomes: [Outcome], order: [Size]) -> List<T> {
-  proved require are_apart(order, outcomes)
+  proved require outcomes.size == hunks.size
+  proved require lists_the_applied(order, outcomes) and are_apart(order, outcomes)
   proved require every outcome in outcomes {
     if outcome is :applied(place) { place.start <= place.end <= target.size }
   }
 
+  claim never panics
   claim identical(result, spliced(target, hunks, outcomes, order, target.size))
 
   var items = List<T>(), copied = 0

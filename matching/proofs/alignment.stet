@@ -1,6 +1,20 @@
-// Shows that no path in the band undercounts its errors.
+// Shows that no path in the band undercounts its errors, and that no count overflows.
 
 part of alignment
+
+// This is well beyond the size of any list, and well within a Size.
+const far = 1 << 52
+
+// A path has at most one error for each row and column that it has crossed.
+spec fn Band.is_bounded(self) -> Bool {
+  @first.abs() <= far and every i, cell in @cells {
+    if cell is some(path) { path.errors <= 2 * (@first + @cells.size) + i }
+  }
+}
+
+spec fn Band.is_in_the_text(self) -> Bool {
+  every i, cell in @cells { cell is none or 0 <= @first + i <= far }
+}
 
 // Every path has just been cut, at its own column.
 spec fn Band.is_at_cut(self, text_size: Int) -> Bool {
