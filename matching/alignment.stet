@@ -60,9 +60,8 @@ pub fn align<T>(
   }
 
   var best: Alignment? = none
-  for done, cell in band.cells {
+  for cell in band.cells {
     invariant if best is some(path) { path.fits(text, from, pieces, equal) }
-    invariant every i in 0..done { is_no_worse(best, band.cells[i], 0) }
 
     best = better(best, cell)
   }
@@ -110,8 +109,11 @@ fn Band.cross<T>(edit self, text: [T], piece: [T], equal: pure fn(T, T) -> Bool)
   proof first_row_is_best(origin, self, piece[..0], text, equal)
   for done, element in piece {
     invariant @first == origin.first + done and @cells.size == origin.cells.size
-    invariant @is_bounded()
+
+    // No path undercounts its errors.
     invariant @follows(origin, piece[..done], text, equal)
+
+    // None that's within the limit is missed.
     invariant @has_best_paths(origin, piece[..done], text, equal)
 
     spec above = self

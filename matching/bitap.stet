@@ -49,7 +49,6 @@ pub fn each_match<T>(
   // No match that starts by `last` can reach further than this.
   reach = min(last + pattern.size + limit, target.size)
   for start in reverse first..=reach {
-    invariant scanner.row_count == limit + 1
     invariant scanner.has_read(pattern, target[min(start + 1, reach)..reach], equal)
 
     spec text = target[start..reach]
@@ -89,10 +88,6 @@ fn Scanner.new(pattern_size: Size, limit: Size) -> Scanner {
   // Before anything is read, the only way to match i elements is to delete them all.
   live = List<Size>.filled_by(min(limit / bits_per_word + 1, word_count), word => word)
   spec blank = blocks
-  prove every word in 0..word_count { starts_blank(block_of(blocks, row_count, word)) } by {
-    block_is_inside(word, word_count, row_count)
-  }
-
   for done, word in live {
     invariant blocks.size == blank.size
     invariant every other in -1..word_count {
@@ -187,8 +182,6 @@ fn Scanner.advance_later_words<T>(
 
   var word = 0, bits = first_bits, waiting = 1
   while @spills(word, bits) or waiting < @was_live.size {
-    invariant @row_count == old @row_count and @word_count == old @word_count
-    invariant @was_live == old @live
     invariant 0 <= word < @word_count and @has_advanced(word + 1, pattern, text, equal)
     invariant is_row(bits, word, @row_count - 1, pattern, text, equal)
     invariant lists_live_words(@live, word + 1, @row_count - 1, pattern, text, equal)
@@ -201,8 +194,6 @@ fn Scanner.advance_later_words<T>(
     proof empty_words_are_skipped(self, previous, word, bits, pattern, text, equal)
     if @was_live.get(waiting) == word { waiting += 1 }
     bits = @advance(word, pattern, element, equal, text)
-    proof zero_has_no_bits()
-    prove if bits == 0 { is_empty(word, @row_count - 1, pattern, text, equal) }
     if bits != 0 { @live.push(word) }
   }
 
@@ -227,7 +218,6 @@ inline fn Scanner.advance<T>(
   claim is_row(result, word, @row_count - 1, pattern, text, equal)
 
   spec was = self
-  proof block_is_inside(word, @word_count, @row_count)
   block = (word + 1) * @row_count
   unmatched = pattern[..pattern.size - word * bits_per_word]
   mask = compare_last(unmatched, @blocks[block + @row_count - 1].bit_width(), element, equal)
@@ -253,6 +243,8 @@ inline fn compare_last<T>(
   var mask = u64(0), done = 0
   while done < needed and done + group_size <= pattern.size {
     invariant 0 <= done <= min(pattern.size, 64) and done % group_size == 0
+
+    // The groups so far are right, and the rest of the mask is clear.
     invariant has_compared(mask, 0, done, pattern, element, equal)
 
     group = pattern[pattern.size - done - group_size..pattern.size - done]
@@ -260,11 +252,9 @@ inline fn compare_last<T>(
     for i in 0..group_size {
       invariant has_compared(bits, done, i, pattern, element, equal)
 
-      proof one_bit_is_added(bits, equal(group[group_size - 1 - i], element), i)
       bits |= u64(equal(group[group_size - 1 - i], element)) << i
     }
 
-    proof bits_are_added(mask, bits, done)
     mask |= bits << done
     done += group_size
   }
@@ -272,7 +262,6 @@ inline fn compare_last<T>(
   for i in done..needed {
     invariant has_compared(mask, 0, max(i, done), pattern, element, equal)
 
-    proof one_bit_is_added(mask, equal(pattern[pattern.size - 1 - i], element), i)
     mask |= u64(equal(pattern[pattern.size - 1 - i], element)) << i
   }
 
@@ -287,7 +276,6 @@ fn advance_rows(previous_word: [u64], edit rows: [u64], mask: u64) -> u64 {
   var with_an_error = u64(0), updated = u64(0)
   for errors in 0..rows.size {
     invariant every done in 0..errors { is_advanced(done, previous_word, old rows, rows, mask) }
-    invariant every later in errors..rows.size { rows[later] == (old rows)[later] }
     invariant if errors == 0 {
       with_an_error == 0 and updated == 0
     } else {
@@ -319,7 +307,6 @@ fn Scanner.errors(self, pattern_size: Size) -> Size? {
     last_block.last() is some(bits) and not has_bit(bits, bit)
   }
 
-  proof block_is_inside(@word_count - 1, @word_count, @row_count)
   rows = @blocks[@word_count * @row_count..]
   whole = u64(1) << (pattern_size % bits_per_word)
   if rows[rows.size - 1] & whole == 0 { return none }

@@ -49,11 +49,11 @@ fn reject_overlaps<T>(
 
   var kept = List<Size>(), free_from = 0
   for done, index in order {
-    invariant outcomes.size == old outcomes.size
     invariant every later in done..order.size {
       outcomes[order[later]] == (old outcomes)[order[later]]
     }
 
+    // A hunk is only blocked by one that's been kept, which is never rejected later.
     invariant every i, outcome in outcomes {
       outcome == (old outcomes)[i]
         or (outcome is :rejected(:overlaps(other))
@@ -81,16 +81,7 @@ fn reject_overlaps<T>(
       free_from == 0
     }
 
-    invariant is_in_sequence(kept, hunks, old outcomes)
-
     :applied(place) = outcomes[index] else continue
-    prove place.start <= place.end
-    prove every i in kept {
-      i != index
-        and (old outcomes)[i] is :applied(earlier)
-        and comes_first(earlier, i, place, index, hunks)
-    }
-
     if place.start < free_from {
       outcomes[index] = :rejected(:overlaps(kept[kept.size - 1]))
     } else {

@@ -15,8 +15,6 @@ pub proof fn a_hunk_belongs_at_one_place<T>(
   require belongs_at(one, target, hunk, distance, equal)
   require belongs_at(other, target, hunk, distance, equal)
   claim one == other
-
-  prove one.offset == other.offset and one.errors == other.errors
 }
 
 proof fn intact_copies_are_taken<T>(
@@ -100,12 +98,7 @@ proof fn plain_edits_are_spliced<T>(
   )
 
   if order.last() is some(last) and outcomes[last] is :applied(place) {
-    items = target[..until] + rest
     longer = hunks[last].insert + target[place.end..until] + rest
-    prove identical(
-      items[..place.start] + hunks[last].insert + items[place.end..],
-      target[..place.start] + longer,
-    )
     plain_edits_are_spliced(target, hunks, outcomes, order[..order.size - 1], place.start, longer)
   }
 }

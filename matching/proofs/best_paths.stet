@@ -88,35 +88,6 @@ proof fn first_row_is_best<T>(
   require origin.is_at_cut(text.size) and origin.pays_to_stray() and piece.is_empty()
   require band.tries_each_insertion(origin, text.size)
   claim band.has_best_paths(origin, piece, text, equal)
-
-  prove every cell in origin.cells {
-    every column in 0..=text.size {
-      if cell is some(source) { band.reaches(column, source, piece, text, equal) }
-    }
-  } by {
-    if cell is some(source) {
-      first_row_reaches(column, source, origin, band, piece, text, equal)
-    }
-  }
-}
-
-proof fn first_row_reaches<T>(
-  column: Int,
-  source: Alignment,
-  origin: Band,
-  band: Band,
-  piece: [T],
-  text: [T],
-  equal: pure fn(T, T) -> Bool,
-) {
-  require origin.at(source.end) == source and origin.pays_to_stray() and piece.is_empty()
-  require band.tries_each_insertion(origin, text.size)
-  decreases max(column, 0)
-  claim band.reaches(column, source, piece, text, equal)
-
-  if column > source.end {
-    first_row_reaches(column - 1, source, origin, band, piece, text, equal)
-  }
 }
 
 proof fn next_row_is_best<T>(
@@ -166,13 +137,7 @@ proof fn next_row_reaches<T>(
 
   if not (source.end <= column <= text.size) { return }
   errors = source.errors + edit_distance(piece, text[source.end..column], equal)
-  if errors > band.limit() { return }
-  i = column - band.first
-  prove 0 <= i < band.cells.size
-  prove is_no_worse(band.cells[i], without.cells[i], 0)
-  prove above.reaches(column, source, piece[..piece.size - 1], text, equal)
-  if column == source.end { return }
-  prove above.reaches(column - 1, source, piece[..piece.size - 1], text, equal)
+  if errors > band.limit() or column == source.end { return }
   next_row_reaches(column - 1, source, above, without, band, piece, text, equal)
 }
 
@@ -215,7 +180,6 @@ proof fn every_path_is_followed<T>(
     }
   } by {
     in_before = edit_distance(pieces.before, text[from..start], equal)
-    in_remove = edit_distance(pieces.remove, text[start..end], equal)
     prove past_before.reaches(start, source, pieces.before, text, equal)
     prove at_start.at(start) is some(path)
       and path.errors <= in_before
@@ -223,18 +187,6 @@ proof fn every_path_is_followed<T>(
     if at_start.at(start) is some(path) {
       prove past_remove.reaches(end, path, pieces.remove, text, equal)
     }
-
-    prove is_as_good(at_end.at(end), in_before + in_remove, start, end)
-    if at_end.at(end) is some(path) {
-      prove path.end == end and past_after.reaches(until, path, pieces.after, text, equal)
-    }
-
-    prove is_as_good(
-      past_after.at(until),
-      pieces.errors(text, from, start, end, until, equal),
-      start,
-      end,
-    )
   }
 }
 
@@ -266,7 +218,6 @@ proof fn best_cut_has_fewest_errors<T>(
         equal,
       )
       distance.parts_cost_no_less(front, pieces.after, text[from..until], path.end - from, equal)
-      prove text[from..][..until - from] == text[from..until]
     }
   }
 

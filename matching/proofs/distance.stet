@@ -85,11 +85,7 @@ pub proof fn parts_cost_no_less<T>(
 
   r = right.size - 1
   t = text.size - 1
-  if r >= 0 {
-    prove (left + right)[..left.size + r] == left + right[..r]
-    parts_cost_no_less(left, right[..r], text, cut, equal)
-  }
-
+  if r >= 0 { parts_cost_no_less(left, right[..r], text, cut, equal) }
   if cut <= t { parts_cost_no_less(left, right, text[..t], cut, equal) }
   if r >= 0 and cut <= t { parts_cost_no_less(left, right[..r], text[..t], cut, equal) }
 }

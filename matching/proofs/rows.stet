@@ -102,20 +102,6 @@ spec fn has_compared<T>(
   }
 }
 
-proof fn bits_are_added(mask: u64, bits: u64, at: Int) {
-  require 0 <= at < 64
-  claim every bit in 0..64 {
-    has_bit(mask | (bits <<% at), bit) == (has_bit(mask, bit) or has_bit(bits, bit - at))
-  }
-}
-
-proof fn one_bit_is_added(mask: u64, is_set: Bool, at: Int) {
-  require 0 <= at < 64
-  claim every bit in 0..64 {
-    has_bit(mask | (u64(is_set) <<% at), bit) == (has_bit(mask, bit) or (is_set and bit == at))
-  }
-}
-
 // What one more error makes of a row, given its bits before and after an element is read.
 spec fn spread(was: u64, now: u64) -> u64 { was | ((was | now) <<% 1) }
 
@@ -202,6 +188,5 @@ proof fn rows_are_advanced<T>(
   } by {
     bit_of_next_row(was[last], mask, with_an_error, previous_word[last], bit)
     if last > 0 { bit_of_spread(was[last - 1], now[last - 1], bit) }
-    cases last > 0, bit > 0
   }
 }

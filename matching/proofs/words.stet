@@ -26,14 +26,6 @@ proof fn other_blocks_are_kept(word: Int, was: [u64], now: [u64], word_count: In
   require row_count > 0 and differs_only_in(word, was, now, row_count)
   claim every other in -1..word_count {
     other == word or block_of(now, row_count, other) == block_of(was, row_count, other)
-  } by {
-    prove if other < word {
-      (other + 1) * row_count + row_count <= (word + 1) * row_count
-    }
-
-    prove if other > word {
-      (word + 1) * row_count + row_count <= (other + 1) * row_count
-    }
   }
 }
 
@@ -98,10 +90,6 @@ spec fn Scanner.has_advanced<T>(
     and every word in count..@word_count { is_block(@block(word), word, pattern, text[1..], equal) }
 }
 
-spec fn starts_blank(rows: [u64]) -> Bool {
-  every bits in rows { bits == 0 }
-}
-
 spec fn is_first_row(bits: u64, word: Int, errors: Int) -> Bool {
   every bit in 0..64 { has_bit(bits, bit) == (word * bits_per_word + bit <= errors) }
 }
@@ -125,8 +113,6 @@ proof fn nothing_is_read<T>(
 ) {
   require scanner.is_new(pattern.size) and text.is_empty()
   claim scanner.has_read(pattern, text, equal)
-
-  prove every word in 0..scanner.live.size { scanner.live[word] == word and scanner.live.has(word) }
 }
 
 proof fn word_is_advanced<T>(
@@ -155,9 +141,7 @@ proof fn word_is_advanced<T>(
 
   claim now.has_advanced(word + 1, pattern, text, equal)
 
-  block_is_inside(word, was.word_count, was.row_count)
   other_blocks_are_kept(word, was.blocks, now.blocks, was.word_count, was.row_count)
-  prove carries_into(was.block(word - 1), word, pattern, text, equal) by { cases word == 0 }
   rows_are_advanced(
     was.block(word - 1),
     was.block(word),
@@ -169,7 +153,6 @@ proof fn word_is_advanced<T>(
     text,
     equal,
   )
-  prove is_block(now.block(word), word, pattern, text, equal)
 }
 
 // An empty word stays empty, unless its lowest bit is set from the word before.
@@ -217,12 +200,9 @@ proof fn empty_words_are_skipped<T>(
   last = next - 1
   if last == word { return }
   empty_words_are_skipped(scanner, word, last, bits, pattern, text, equal)
-  prove tail_errors(pattern, (last - 1) * bits_per_word + bits_per_word, text, equal) > limit by {
-    cases last - 1 == word
-  }
 
+  // The word before the last either doesn't spill, or has just been shown to be empty.
   stays_empty(last, limit, bits_per_word, pattern, text, equal)
-  prove is_block(scanner.block(last), last, pattern, text, equal)
 }
 
 // One bit of the last word stands for the whole pattern.
@@ -238,6 +218,5 @@ proof fn whole_pattern_bit<T>(
     has_bit(bits, pattern.size % bits_per_word) == (fewest_errors(pattern, text, equal) <= errors)
   }
 
-  block_is_inside(scanner.word_count - 1, scanner.word_count, scanner.row_count)
   tail_errors_are_fewest(pattern, pattern.size, text, equal)
 }
