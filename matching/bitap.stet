@@ -119,7 +119,8 @@ fn Scanner.new(pattern_size: Size, limit: Size) -> Scanner {
 
 // The scanner's size overflows, which is long after it has outgrown any machine's memory. The
 // parameter is there so that the caller has to prove how long a pattern or a limit that takes.
-pub fn too_large(_elements: Size) -> never {
+// If it were `pub`, every user's release would have to prove this package's preconditions again.
+fn too_large(_elements: Size) -> never {
   proved require _elements > 1 << 34
 
   panic("the search needs more memory than can be addressed")

@@ -1,0 +1,35 @@
+#!/bin/sh
+# Releases a separate project that uses the package with its own element type. A change to the
+# proofs can stop a user's release, even though they all pass here.
+set -eu
+
+package=$PWD
+work=$(mktemp -d)
+trap 'rm -rf "$work"' EXIT
+
+cd "$work"
+stet new user tool empty >/dev/null
+cd user
+stet add "$package" scope/fuzzypatch >/dev/null
+rm -f src/main.tests
+cat >src/main.stet <<'END'
+import scope/fuzzypatch { Hunk }
+
+fn main() {
+  lines: List<Text> = ["zero", "ONE", "new", "Two", "three"]
+  hunk = Hunk<Text> {
+    position: 1,
+    before: ["one"],
+    remove: ["two"],
+    insert: ["2"],
+    after: ["three"],
+    budget: 1,
+  }
+
+  patched = fuzzypatch.apply(lines, [hunk], 2, (a, b) => a.equals_no_case_ascii(b))
+  Console.print("{patched.items.join(" ")}: {patched.outcomes[0]}")
+}
+END
+
+stet release
+test "$(out/main)" = "zero ONE new 2 three: applied at offset 1 with 1 error"
