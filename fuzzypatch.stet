@@ -147,7 +147,7 @@ pub fn apply<T: Copy>(
   }
 
   var outcomes = hunks.map(hunk => locate(target, hunk, distance, equal))
-  order = reject_overlaps<T>(edit outcomes, sequence_order(hunks, outcomes), proof_only(hunks))
+  order = reject_overlaps(edit outcomes, sequence_order(hunks, outcomes), hunks)
   proof unmoved_hunks_patch_plainly(target, hunks, outcomes, order)
   Patched { items: splice(target, hunks, outcomes, order), outcomes, order }
 }

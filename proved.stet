@@ -12,6 +12,16 @@ pub fn apply_with_any_relation(
   fuzzypatch.apply(target, hunks, distance, (a, b) => relation.has((a, b)))
 }
 
+// The same for elements that own memory, such as a file's lines.
+pub fn apply_to_lines(
+  target: [Text],
+  hunks: [Hunk<Text>],
+  distance: Size,
+  relation: Set<(Text, Text)>,
+) -> Patched<Text> {
+  fuzzypatch.apply(target, hunks, distance, (a, b) => relation.has((a, b)))
+}
+
 // A hunk that's made from an edit makes just that edit to the original, whatever its context and
 // budget, and however repetitive the original is.
 pub fn edit_by_patching(

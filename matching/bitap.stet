@@ -53,7 +53,7 @@ pub fn each_match<T>(
 
     spec text = target[start..reach]
     if start < reach {
-      scanner.read(pattern, target[start], equal, proof_only(text))
+      scanner.read(pattern, target[start], equal, target[start..reach])
     }
 
     proof whole_pattern_bit(scanner, pattern, text, equal)
@@ -133,13 +133,14 @@ fn bits_through(highest: Size) -> u64 {
   u64.max_value() >> max(bits_per_word - highest, 0)
 }
 
-// Reads one element. `text` is all that has been read by then, so it begins with that element.
+// Reads one element. `text` is only for the proofs. It's all that has been read, beginning with
+// this element.
 inline fn Scanner.read<T>(
   edit self,
   pattern: [T],
   element: T,
   equal: pure fn(T, T) -> Bool,
-  text: ProofOnly<List<T>>,
+  text: [T],
 ) {
   proved require text.size > 0 and identical(text[0], element)
   proved require @has_read(pattern, text[1..], equal)
@@ -167,7 +168,7 @@ fn Scanner.advance_later_words<T>(
   pattern: [T],
   element: T,
   equal: pure fn(T, T) -> Bool,
-  text: ProofOnly<List<T>>,
+  text: [T],
 ) {
   proved require text.size > 0 and identical(text[0], element)
   proved require @has_advanced(1, pattern, text, equal)
@@ -209,14 +210,14 @@ inline fn Scanner.advance<T>(
   pattern: [T],
   element: T,
   equal: pure fn(T, T) -> Bool,
-  text: ProofOnly<List<T>>,
+  _text: [T],
 ) -> u64 {
-  proved require text.size > 0 and identical(text[0], element)
-  proved require word < @word_count and @has_advanced(word, pattern, text, equal)
+  proved require _text.size > 0 and identical(_text[0], element)
+  proved require word < @word_count and @has_advanced(word, pattern, _text, equal)
   claim never panics
   claim identical(self, Scanner { ..old self, blocks: @blocks })
-  claim @has_advanced(word + 1, pattern, text, equal)
-  claim is_row(result, word, @row_count - 1, pattern, text, equal)
+  claim @has_advanced(word + 1, pattern, _text, equal)
+  claim is_row(result, word, @row_count - 1, pattern, _text, equal)
 
   spec was = self
   block = (word + 1) * @row_count
@@ -224,7 +225,7 @@ inline fn Scanner.advance<T>(
   mask = compare_last(unmatched, @blocks[block + @row_count - 1].bit_width(), element, equal)
   bits =
     advance_rows(@blocks[block - @row_count..block], edit @blocks[block..block + @row_count], mask)
-  proof word_is_advanced(was, self, word, mask, pattern, text, equal)
+  proof word_is_advanced(was, self, word, mask, pattern, _text, equal)
   bits
 }
 

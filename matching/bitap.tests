@@ -58,7 +58,7 @@ test "a long pattern keeps only a few words and bits live" {
   pattern = target[1000..2000]
   var scanner = Scanner.new(pattern.size, 2)
   for start in reverse 0..target.size {
-    scanner.read(pattern, target[start], (a, b) => a == b, proof_only(target[start..]))
+    scanner.read(pattern, target[start], (a, b) => a == b, target[start..])
 
     expect scanner.live.size <= 3
     expect scanner.live.sum(word => scanner.blocks[(word + 1) * 3 + 2].count_ones()) <= 12

@@ -23,16 +23,12 @@ fn sequence_order<T>(hunks: [Hunk<T>], outcomes: [Outcome]) -> List<Size> {
 }
 
 // Goes through the hunks in the given order, and rejects each whose edit starts before the last one
-// that was kept has ended. Returns the ones that are kept.
-fn reject_overlaps<T>(
-  edit outcomes: [Outcome],
-  order: [Size],
-  hunks: ProofOnly<List<Hunk<T>>>,
-) -> List<Size> {
+// that was kept has ended. Returns the ones that are kept. `_hunks` is only for the proofs.
+fn reject_overlaps<T>(edit outcomes: [Outcome], order: [Size], _hunks: [Hunk<T>]) -> List<Size> {
   proved require every index in order { index < outcomes.size }
   proved require every index in 0..outcomes.size { order.has(index) }
   proved require has_no_repeats(order)
-  proved require is_in_sequence(order, hunks, outcomes)
+  proved require is_in_sequence(order, _hunks, outcomes)
   proved require every outcome in outcomes {
     if outcome is :applied(place) { place.start <= place.end }
   }
@@ -40,12 +36,12 @@ fn reject_overlaps<T>(
   claim never panics
   claim outcomes.size == old outcomes.size
   claim every i, outcome in outcomes {
-    outcome == (old outcomes)[i] or has_lost_its_place(i, hunks, old outcomes, outcomes)
+    outcome == (old outcomes)[i] or has_lost_its_place(i, _hunks, old outcomes, outcomes)
   }
 
   claim lists_the_applied(result, outcomes)
   claim are_apart(result, outcomes)
-  claim is_in_sequence(result, hunks, outcomes)
+  claim is_in_sequence(result, _hunks, outcomes)
 
   var kept = List<Size>(), free_from = 0
   for done, index in order {
@@ -59,7 +55,7 @@ fn reject_overlaps<T>(
         or (outcome is :rejected(:overlaps(other))
           and kept.has(other)
           and (old outcomes)[i] is :applied(place)
-          and is_blocked(place, i, other, hunks, old outcomes))
+          and is_blocked(place, i, other, _hunks, old outcomes))
     }
 
     // This is why only the last edit that was kept has to be looked at.
