@@ -62,15 +62,26 @@ These rough times are from test/large.stet, on 10 million bases and one core.
 | One hunk of a million bases, with 50 errors | 2 s |
 
 ## What's proved
-These hold whenever `apply` returns. They're checked for Int elements under any equality function at all (proved.stet).
-- Every hunk gets one outcome.
-- An applied hunk is within the search distance, and its reported errors are within its budget. By the definition of edit distance, its context and removed elements really do match the reported place with no more errors than that.
-- The stretches that applied hunks replace never overlap.
-- The result is the target with each applied hunk's insertion in place of its reported stretch, and no other change. So a rejected hunk changes nothing.
-- If every hunk matches exactly at its position and no two edits overlap, all are applied there, with no offset and no errors. That's ordinary patching.
+These hold for every call of `apply`, with hunks of any length. Errors are counted by the definition of edit distance (matching/distance.stet), and the claims' other terms are in parts/definitions.stet.
+- **Every hunk gets one outcome.**
+- **An applied hunk is at its best place.** That's within the search distance and the budget. No place within the distance has fewer errors, and of those that tie it's the nearest, and then the earliest. Its reported errors are exactly the fewest there.
+- **It replaces the right stretch.** Of the ways to line it up there with those errors, it takes the one that removes least, and then the latest. The stretch's size differs from that of `remove` by no more than the errors, and with no errors it's just those elements.
+- **A rejection's reason is true.** `:out_of_range` means that no place in the target is within the distance, and `:no_match` that some are, and all of them are over the budget. `:overlaps(i)` means that hunk `i` was applied, comes first, and collides with this hunk's edit at its best place.
+- **An intact copy within the distance is never passed over.** The hunk is applied with no errors, unless another is in its way. That needn't be the copy that you meant, if there are several.
+- **The stretches that applied hunks replace never overlap.**
+- **Nothing else changes.** The result is the target with each applied hunk's insertion in place of its reported stretch, so a rejected hunk changes nothing. Edits that start at one place go shortest first, then by their hunks' positions, and then in the patch's order.
+- **With no drift, the result is ordinary patching's.** If every hunk matches exactly at its position and no two edits overlap, all are applied there, with no offset and no errors. Insertions at one position keep the patch's order, ahead of a removal there.
+- **It ends, and doesn't panic,** unless it runs out of memory. The one exception is a hunk of more than 2^34 elements, for which the search's size can overflow.
 
-The rest is only tested, mostly against a slow model (tests/model.tests):
-- That the place found is the best one, that its error count is the least there, and that a drifted hunk is rejected only for the reason given.
-- Which of several equally good alignments is used, and the order of insertions at one place.
-- `Hunk.from_edit`, which panics if `start..end` isn't inside the original.
-- That `apply` ends and doesn't panic. The alignment checks Bitap's error count on every call, and panics if it's too low.
+`Hunk.from_edit` is proved to take the context that you ask for, and to make a hunk that gives just that edit when it's applied to the original with `==`. It checks at run time that `start..end` is inside the original, and panics if it isn't.
+
+### Where the proofs stop
+- They're for Int and Text elements under any relation that a Set of pairs can hold, so they don't lean on `equal` being symmetric or transitive (proved.stet). `from_edit`'s round trip is for Int. Other element types run the same code, and the tests use several. An `equal` of yours that panics or never ends takes `apply` with it.
+- They assume what Stet's library says of itself. That's proved separately, except that `sort_by` only asks for the keys of the list's own items.
+- They say nothing of time or memory. test/large.stet checks the results on large inputs, and prints their times without checking them.
+
+### What's only tested
+- That the definitions mean what they should. The code that's proved to meet them is also compared with a slow model, which shares nothing with them (tests/model.tests), on hunks up to three words long.
+- That leaving the rejected hunks out of a patch gives the same outcomes for the others.
+- An outcome's text.
+- That a program which uses the package can be released (test/user.sh).
