@@ -60,11 +60,7 @@ pub fn align<T>(
   }
 
   var best: Alignment? = none
-  for cell in band.cells {
-    invariant if best is some(path) { path.fits(text, from, pieces, equal) }
-
-    best = better(best, cell)
-  }
+  for cell in band.cells { best = better(best, cell) }
 
   proof every_path_is_followed(
     past_before, at_start, past_remove, at_end, band, best, text, from, pieces, equal,

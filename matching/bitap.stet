@@ -89,7 +89,6 @@ fn Scanner.new(pattern_size: Size, limit: Size) -> Scanner {
   live = List<Size>.filled_by(min(limit / bits_per_word + 1, word_count), word => word)
   spec blank = blocks
   for done, word in live {
-    invariant blocks.size == blank.size
     invariant every other in -1..word_count {
       if 0 <= other < done {
         is_first_block(block_of(blocks, row_count, other), other)
@@ -99,15 +98,8 @@ fn Scanner.new(pattern_size: Size, limit: Size) -> Scanner {
     }
 
     spec was = blocks
-    proof block_is_inside(word, word_count, row_count)
     lowest = word * bits_per_word
     for errors in lowest..row_count {
-      invariant differs_only_in(word, was, blocks, row_count)
-      invariant every row in 0..row_count {
-        bits = blocks[(word + 1) * row_count + row]
-        if lowest <= row < errors { is_first_row(bits, word, row) } else { bits == 0 }
-      }
-
       blocks[(word + 1) * row_count + errors] = bits_through(errors - lowest)
     }
 

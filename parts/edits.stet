@@ -45,10 +45,6 @@ fn reject_overlaps<T>(edit outcomes: [Outcome], order: [Size], _hunks: [Hunk<T>]
 
   var kept = List<Size>(), free_from = 0
   for done, index in order {
-    invariant every later in done..order.size {
-      outcomes[order[later]] == (old outcomes)[order[later]]
-    }
-
     // A hunk is only blocked by one that's been kept, which is never rejected later.
     invariant every i, outcome in outcomes {
       outcome == (old outcomes)[i]

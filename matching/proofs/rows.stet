@@ -183,6 +183,8 @@ proof fn rows_are_advanced<T>(
 
   with_an_error: u64 = if last > 0 { spread(was[last - 1], now[last - 1]) } else { 0 }
   prove now[last] == next_row(was[last], mask, with_an_error, previous_word[last])
+
+  // A bit at a time, the shifts are the three cases of `tail_errors`.
   prove every bit in 0..64 {
     has_bit(now[last], bit) == (tail_errors(pattern, lowest + bit, text, equal) <= last)
   } by {

@@ -10,12 +10,6 @@ spec fn block_of(blocks: [u64], row_count: Int, word: Int) -> [u64] {
 
 spec fn Scanner.block(self, word: Int) -> [u64] { block_of(@blocks, @row_count, word) }
 
-proof fn block_is_inside(word: Int, word_count: Int, row_count: Int) {
-  require 0 <= word < word_count and row_count > 0
-  claim row_count <= (word + 1) * row_count
-  claim (word + 1) * row_count + row_count <= (word_count + 1) * row_count
-}
-
 spec fn differs_only_in(word: Int, was: [u64], now: [u64], row_count: Int) -> Bool {
   first = (word + 1) * row_count
   now.size == was.size
