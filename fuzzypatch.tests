@@ -113,6 +113,13 @@ test "insertions that drift together keep their original order" {
   expect text(patch("abcd", hunks, distance: 1)) == "ab12cd"
 }
 
+test "an insertion stays ahead of a replacement whose elements have already gone" {
+  big = hunk(4, "the ", "", "big ", "cat sat", budget: 3)
+  dog = hunk(4, "the ", "cat", "dog", " sat", budget: 3)
+  expect text(patch("the  sat", [big, dog])) == "the big dog sat"
+  expect text(patch("the  sat", [dog, big])) == "the big dog sat"
+}
+
 test "the largest positions, distances and budgets don't overflow" {
   largest = 1 << 56
   patched = patch("a cat", [hunk(largest, "a ", "cut", "dog", "", largest)], distance: largest)
