@@ -139,6 +139,9 @@ pub fn apply<T: Copy>(
     and is_in_sequence(result.order, hunks, result.outcomes)
   claim identical(result.items, spliced(target, hunks, result.outcomes, result.order, target.size))
 
+  // Edits that drift has brought to one point don't change places.
+  claim keeps_the_original_order(result.order, hunks, result.outcomes)
+
   // With no drift, every hunk is applied just where it says, and the result is ordinary patching's.
   claim if (every hunk in hunks { is_in_place(target, hunk, equal) }) and are_disjoint(hunks) {
     (every i, outcome in result.outcomes { is_unmoved(outcome, hunks[i]) })

@@ -133,6 +133,31 @@ pub spec fn is_in_sequence<T>(order: [Size], hunks: [Hunk<T>], outcomes: [Outcom
   }
 }
 
+// Of two edits at one point, the second didn't come before the first in the original.
+pub spec fn keeps_the_original_order<T>(
+  order: [Size],
+  hunks: [Hunk<T>],
+  outcomes: [Outcome],
+) -> Bool {
+  every i in 0..order.size {
+    every j in 0..i {
+      if outcomes.get(order[j]) is some(:applied(earlier))
+          and outcomes.get(order[i]) is some(:applied(later))
+          and earlier.start == later.end {
+        hunks.get(order[j]) is some(first)
+          and hunks.get(order[i]) is some(second)
+          and not second.is_ahead_of(first)
+      }
+    }
+  }
+}
+
+// In the original, this edit is wholly before the other. Of two insertions at one position, neither
+// is ahead.
+pub spec fn Hunk.is_ahead_of(self, other: Hunk<T>) -> Bool {
+  @position + @remove.size <= other.position and @position < other.position + other.remove.size
+}
+
 // The target has the hunk's context and removed elements exactly where the hunk expects them.
 pub spec fn is_in_place<T>(target: [T], hunk: Hunk<T>, equal: pure fn(T, T) -> Bool) -> Bool {
   search.is_at(target, hunk.pattern(), hunk.expected(), equal)

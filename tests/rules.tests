@@ -211,3 +211,23 @@ test "leaving out the rejected hunks makes no difference" (seed: u64) {
   expect again.items == patched.items
   expect again.outcomes == applied.map(i => patched.outcomes[i])
 }
+
+test "it makes no difference how hunks that edit different stretches are listed" (seed: u64) {
+  var rng = random.new(seed), hunks = List<Hunk<Letter>>()
+  original = model.random_letters(edit rng, rng.below(8))
+  for start in 0..=original.size {
+    for end in start..=min(start + 2, original.size) {
+      if rng.below(2) == 0 { continue }
+      insert = model.random_letters(edit rng, 1 + rng.below(3))
+      hunks.push(Hunk.from_edit(original, start, end, insert, rng.below(6), rng.below(4)))
+    }
+  }
+
+  target = model.drifted(edit rng, original, rng.below(4))
+  patched = fuzzypatch.apply(target, hunks, 3, model.fits)
+  var shuffled = copy hunks
+  rng.shuffle(edit shuffled)
+  again = fuzzypatch.apply(target, shuffled, 3, model.fits)
+  expect again.items == patched.items
+  expect again.order.map(i => shuffled[i]) == patched.order.map(i => hunks[i])
+}
