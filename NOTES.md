@@ -18,5 +18,5 @@
 - Of two matches that are equally good and equally near, the earlier one wins.
 - If a match can be aligned in several ways with the fewest errors, the edit takes the one that removes least, and then the latest. So elements that drifted in beside the removed ones are kept, those among them are removed, and an insertion goes after any that drifted in at its place.
 - An insertion may touch either end of another hunk's removal, but overlaps it if it falls inside.
-- Edits that start at one place are taken shortest first, then by their hunks' positions, and then in the patch's order. So insertions there are all applied, ahead of a removal.
+- Edits that start at one place are taken shortest first, so insertions there are all applied, ahead of a removal. Edits of the very same stretch go in the order that they had in the original (by position, and then shortest first), and then in the patch's order.
 - A hunk whose elements have already been removed is still applied if that's within its budget, and its insertion is made. So applying a patch twice can repeat its insertions.

@@ -69,7 +69,7 @@ These hold for every call of `apply`, with hunks of any length. Errors are count
 - **A rejection's reason is true.** `:out_of_range` means that no place in the target is within the distance, and `:no_match` that some are, and all of them are over the budget. `:overlaps(i)` means that hunk `i` was applied, comes first, and collides with this hunk's edit at its best place.
 - **An intact copy within the distance is never passed over.** The hunk is applied with no errors, unless another is in its way. That needn't be the copy that you meant, if there are several.
 - **The stretches that applied hunks replace never overlap.**
-- **Nothing else changes.** The result is the target with each applied hunk's insertion in place of its reported stretch, so a rejected hunk changes nothing. Edits that start at one place go shortest first, then by their hunks' positions, and then in the patch's order.
+- **Nothing else changes.** The result is the target with each applied hunk's insertion in place of its reported stretch, so a rejected hunk changes nothing. Edits that start at one place go shortest first, then in the order that they had in the original, and then in the patch's order.
 - **With no drift, the result is ordinary patching's.** If every hunk matches exactly at its position and no two edits overlap, all are applied there, with no offset and no errors. Insertions at one position keep the patch's order, ahead of a removal there.
 - **It ends, and doesn't panic,** unless it runs out of memory. The one exception is a hunk of more than 2^34 elements, for which the search's size can overflow.
 

@@ -104,8 +104,8 @@ pub spec fn is_blocked<T>(
     and comes_first(winner, other, place, index, hunks)
 }
 
-// Edits go by their starts, then shortest first, then by their hunks' positions, and then in the
-// patch's order.
+// Edits go by their starts and then shortest first, in the target and then in the original. Other
+// ties go in the patch's order.
 pub spec fn comes_first<T>(
   a: Placement,
   a_index: Int,
@@ -118,6 +118,7 @@ pub spec fn comes_first<T>(
   if a.start != b.start { return a.start < b.start }
   if a.end != b.end { return a.end < b.end }
   if a_hunk.position != b_hunk.position { return a_hunk.position < b_hunk.position }
+  if a_hunk.remove.size != b_hunk.remove.size { return a_hunk.remove.size < b_hunk.remove.size }
   a_index < b_index
 }
 

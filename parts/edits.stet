@@ -2,7 +2,7 @@
 
 part of fuzzypatch
 
-// Returns the hunks' indexes, sorted by where their edits fall. Insertions that drift has brought
+// Returns the hunks' indexes, sorted by where their edits fall. Edits that drift has brought
 // together keep their original order, and since the sort is stable, other ties keep the patch's.
 fn sequence_order<T>(hunks: [Hunk<T>], outcomes: [Outcome]) -> List<Size> {
   proved require outcomes.size == hunks.size
@@ -15,8 +15,8 @@ fn sequence_order<T>(hunks: [Hunk<T>], outcomes: [Outcome]) -> List<Size> {
 
   var order = List<Size>.filled_by(hunks.size, index => index)
   order.sort_by(index => match outcomes[index] {
-    :applied(place) => (place.start, place.end, hunks[index].position)
-    :rejected(_) => (0, 0, 0)
+    :applied(place) => (place.start, place.end, hunks[index].position, hunks[index].remove.size)
+    :rejected(_) => (0, 0, 0, 0)
   })
 
   order

@@ -154,18 +154,19 @@ fn expect_model_outcomes(scenario: Scenario) {
 fn expect_just_the_reported_edits(scenario: Scenario) {
   Scenario { target, hunks, distance } = scenario
   patched = fuzzypatch.apply(target, hunks, distance, model.fits)
-  var edits = List<(Int, Int, Int, Int)>(), expected = copy target
+  var edits = List<(Int, Int, Int, Int, Int)>(), expected = copy target
   for i, outcome in patched.outcomes {
-    if outcome is :applied(place) { edits.push((place.start, place.end, hunks[i].position, i)) }
+    :applied(place) = outcome else continue
+    edits.push((place.start, place.end, hunks[i].position, hunks[i].remove.size, i))
   }
 
   edits.sort()
-  for (start, end, _, i) in reverse edits {
+  for (start, end, _, _, i) in reverse edits {
     expected = expected[..start] + hunks[i].insert + expected[end..]
   }
 
   expect patched.items == expected
-  expect patched.order.map(i => Int(i)) == edits.map(each_edit => each_edit.3)
+  expect patched.order.map(i => Int(i)) == edits.map(each_edit => each_edit.4)
 }
 
 test "each hunk goes where the model puts it, unless an applied one is in its way" (seed: u64) {
