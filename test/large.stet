@@ -1,8 +1,12 @@
 // Patches large and awkward inputs, checks the results, and prints how long each took.
 import fuzzypatch { Hunk }
 import random
+import tasks
 
 data WrongResult { name: Text }
+
+// This is over ten times what the slowest job should take.
+const time_limit = 30s
 
 fn random_bases(seed: u64, size: Size) -> List<u8> {
   var rng = random.new(seed)
@@ -11,7 +15,10 @@ fn random_bases(seed: u64, size: Size) -> List<u8> {
 
 fn check(name: Str, target: [u8], hunks: [Hunk<u8>], distance: Size, expected: [u8]) {
   started = Clock.monotonic()
-  patched = fuzzypatch.apply(target, hunks, distance, (a, b) => a == b)
+  patched = tasks.isolated(limits: tasks.Limits { cpu: :total(time_limit) }, () => {
+    fuzzypatch.apply(target, hunks, distance, (a, b) => a == b)
+  })
+
   Console.print("{name}: {(Clock.monotonic() - started).ms()} ms")
   if patched.items != expected { fail WrongResult { name } }
 }
@@ -71,10 +78,26 @@ fn repetitive_data() {
   check("a hunk of 1,000 in a run of 100,000", target, [hunk], target.size, target[999..])
 }
 
+// Someone else has already deleted what the hunk removes.
+fn generous_budget(original: [u8]) {
+  hunk = Hunk.from_edit(original, 1000, 51_000, [], 20, 12_500)
+  target = original[..1000] + original[51_000..200_000]
+  check("a hunk of 50,000 that misses a budget of 12,500", target, [hunk], 1000, target)
+}
+
+fn moved_padding() {
+  padded = random_bases(4, 100) + List.filled(2_000_000, u8(0))
+  hunk = Hunk.from_edit(padded, 100, 1_000_100, "x".bytes, 20, 0)
+  expected = padded[5..100] + "x".bytes + padded[1_000_100..]
+  check("a hunk of a million zeros, moved by 5", padded[5..], [hunk], padded.size, expected)
+}
+
 fn main() {
   original = random_bases(1, 10_000_000)
   many_hunks(original)
   wide_search(original)
   long_hunk(original)
   repetitive_data()
+  generous_budget(original)
+  moved_padding()
 }
