@@ -50,7 +50,11 @@ A hunk goes where it has the fewest errors, within `distance` elements of where 
 | `:rejected(:overlaps(i))` | Its edit collides with that of hunk `i`, which comes first in the sequence and was applied. Hunks may share context. |
 
 ## Cost
-A hunk can be any length, since Bitap's rows span as many words as they need. One that hasn't drifted takes time in proportion to its length. Otherwise the time is about (2 × distance + length) × errors, where a hunk that's rejected counts its whole budget. Very repetitive data or a budget in the hundreds multiplies that by the number of words in play, which is at most length / 63 + 1, and repetitive data can need `length` comparisons for each element. A search takes about length × errors / 8 bytes, and up to four times that.
+A hunk can be any length. Bitap searches for those of up to 64 elements, and for longer ones while the errors are few and the window is wider than the hunk. Otherwise a search along the diagonals of the table of edit distances finds the same place faster.
+- A hunk that hasn't drifted takes time in proportion to its length.
+- Any other takes about (2 × distance + length) × errors, where one that's rejected counts its whole budget.
+- Very repetitive data can also need `length` comparisons for each place that's tried, so keep the distance small for a long hunk there.
+- Beyond the result, memory follows a hunk's length and errors, and not the distance.
 
 These rough times are from test/large.stet, on 10 million bases and one core.
 
@@ -59,7 +63,8 @@ These rough times are from test/large.stet, on 10 million bases and one core.
 | 100,000 hunks of 41 bases, with no drift | 0.03 s |
 | The same, each moved by 300 and with one error, at a distance of 500 | 2.5 s |
 | One hunk, searched for everywhere with a budget of 4 | 0.3 s |
-| One hunk of a million bases, with 50 errors | 2 s |
+| One hunk of a million bases, with 50 errors | 1 s |
+| One hunk of 50,000 bases, rejected with a budget of 12,500 | 1.5 s |
 
 ## What's proved
 These hold for every call of `apply`, with hunks of any length. Errors are counted by the definition of edit distance (matching/distance.stet), and the claims' other terms are in parts/definitions.stet.
@@ -71,17 +76,19 @@ These hold for every call of `apply`, with hunks of any length. Errors are count
 - **The stretches that applied hunks replace never overlap.**
 - **Nothing else changes.** The result is the target with each applied hunk's insertion in place of its reported stretch, so a rejected hunk changes nothing. Edits that start at one place go shortest first, then in the order that they had in the original, and then in the patch's order.
 - **With no drift, the result is ordinary patching's.** If every hunk matches exactly at its position and no two edits overlap, all are applied there, with no offset and no errors. Insertions at one position keep the patch's order, ahead of a removal there.
-- **It ends, and doesn't panic,** unless it runs out of memory. The one exception is a hunk of more than 2^34 elements, for which the search's size can overflow.
+- **It ends, and doesn't panic,** unless it runs out of memory.
 
 `Hunk.from_edit` is proved to take the context that you ask for, and to make a hunk that gives just that edit when it's applied to the original with `==`. It checks at run time that `start..end` is inside the original, and panics if it isn't.
 
 ### Where the proofs stop
 - They're for Int and Text elements under any relation that a Set of pairs can hold, so they don't lean on `equal` being symmetric or transitive (proved.stet). `from_edit`'s round trip is for Int. Other element types run the same code, and the tests use several. An `equal` of yours that panics or never ends takes `apply` with it.
 - They assume what Stet's library says of itself. That's proved separately, except that `sort_by` only asks for the keys of the list's own items.
-- They say nothing of time or memory. test/large.stet checks the results on large inputs, and prints their times without checking them.
+- They say nothing of time or memory.
 
 ### What's only tested
 - That the definitions mean what they should. The code that's proved to meet them is also compared with a slow model, which shares nothing with them (tests/model.tests), on hunks up to three words long.
 - That leaving the rejected hunks out of a patch gives the same outcomes for the others.
+- That it makes no difference how hunks that edit different stretches are listed.
+- That a hunk takes not much longer than a plain table of edit distances would (test/cost.stet), and that large inputs finish in good time (test/large.stet).
 - An outcome's text.
 - That a program which uses the package can be released (test/user.sh).

@@ -95,8 +95,7 @@ pub fn apply<T: Copy>(
   distance: Size,
   equal: pure fn(T, T) -> Bool,
 ) -> Patched<T> {
-  // The exception needs a hunk of more than 2^34 elements.
-  claim never panics except [bitap.too_large]
+  claim never panics
   claim terminates
 
   // Every hunk is reported, and none is applied beyond its limits.
@@ -162,7 +161,7 @@ fn locate<T: Copy>(
   distance: Size,
   equal: pure fn(T, T) -> Bool,
 ) -> Outcome {
-  claim never panics except [bitap.too_large]
+  claim never panics
   claim terminates
   claim if result is :applied(place) { is_within_limits(place, target, hunk, distance, equal) }
   claim is_right_alone(result, target, hunk, distance, equal)
@@ -188,7 +187,7 @@ fn locate<T: Copy>(
   pieces = Pieces<T> { before: hunk.before, remove: hunk.remove, after: hunk.after }
   Alignment { errors, start, end } = alignment.align(
     target, found.start, pieces, found.errors, equal,
-  ) else panic("a match can be aligned with as few errors as Bitap counted")
+  ) else panic("a match can be aligned with as few errors as the search counted")
 
   :applied(Placement { offset: found.start - expected, errors, start, end })
 }

@@ -76,13 +76,11 @@ pub fn each_match<T>(
 }
 
 fn Scanner.new(pattern_size: Size, limit: Size) -> Scanner {
-  claim never panics except [too_large]
   claim result.row_count == limit + 1 and result.is_new(pattern_size)
 
   row_count = limit + 1
   word_count = pattern_size / bits_per_word + 1
-  size = (word_count + 1).checked_mul(row_count) else too_large(max(pattern_size, limit))
-  var blocks = List.filled(size, u64(0))
+  var blocks = List.filled((word_count + 1) * row_count, u64(0))
   blocks[..row_count].fill(1 << bits_per_word)
 
   // Before anything is read, the only way to match i elements is to delete them all.
@@ -107,15 +105,6 @@ fn Scanner.new(pattern_size: Size, limit: Size) -> Scanner {
   }
 
   Scanner { row_count, word_count, blocks, live, was_live: [] }
-}
-
-// The scanner's size overflows, which is long after it has outgrown any machine's memory. The
-// parameter is there so that the caller has to prove how long a pattern or a limit that takes.
-// If it were `pub`, every user's release would have to prove this package's preconditions again.
-fn too_large(_elements: Size) -> never {
-  proved require _elements > 1 << 34
-
-  panic("the search needs more memory than can be addressed")
 }
 
 // A word with bits 0 to `highest` set, or as many of those as it has.

@@ -1,6 +1,7 @@
 // Chooses the best place for a pattern, near where it was expected.
 
 import ./bitap
+import ./diagonals
 import ./distance { a_copy_has_no_errors, fewest_errors }
 
 // Each new attempt allows this many times the distance or the errors of the last. So an easy hunk
@@ -10,6 +11,9 @@ const growth = 4
 
 // A narrower search than this would save too little to pay for setting it up.
 const first_radius = 64
+
+// Bitap has a bit for each element of the pattern, and about this many fit in a word.
+const word_size = 64
 
 // Where a pattern is expected to start, which may be outside the target.
 pub type Position = Int where -(1 << 56) <= it <= 1 << 56
@@ -35,7 +39,7 @@ pub fn best_match<T>(
   budget: Size,
   equal: pure fn(T, T) -> Bool,
 ) -> Match? {
-  claim never panics except [bitap.too_large]
+  claim never panics
   claim terminates
   claim match result {
     some(best) => best.errors <= budget
@@ -53,7 +57,7 @@ pub fn best_match<T>(
   }
 
   // Nothing further away can beat an exact match, so the search for one works outward.
-  var radius = min(max(first_radius, pattern.size), distance)
+  var radius = min(first_radius, distance)
   loop {
     invariant radius == distance or 0 < radius < distance
     decreases distance - radius
@@ -96,8 +100,8 @@ fn scan<T>(
   limit: Size,
   equal: pure fn(T, T) -> Bool,
 ) -> Match? {
-  proved require limit <= pattern.size  // So only a long pattern can be too large.
-  claim never panics except [bitap.too_large]
+  proved require limit <= pattern.size
+  claim never panics
   claim terminates
   claim match result {
     some(best) => best.errors <= limit
@@ -107,13 +111,13 @@ fn scan<T>(
 
   starts = try window(target.size, expected, distance)
   var best: Match? = none
-  bitap.each_match(target, pattern, starts.first, starts.last, limit, equal, (start, errors) => {
+  each_match(target, pattern, starts, limit, equal, (start, errors) => {
     invariant if best is some(leader) {
       starts.first <= leader.start <= starts.last
         and leader.errors == fewest_errors(pattern, target[leader.start..], equal) <= limit
     }
 
-    // Here `start` is the next one that Bitap will look at, whether or not it matches.
+    // Here `start` is the next one that will be looked at, whether or not it matches.
     invariant every other in max(start + 1, starts.first)..=starts.last {
       other_errors = fewest_errors(pattern, target[other..], equal)
       if other_errors <= limit {
@@ -129,6 +133,26 @@ fn scan<T>(
   })
 
   best
+}
+
+// Calls `visit` for each match in the window, from the last to the first.
+//
+// Bitap is the faster while its rows are few and the window is the larger part of what it reads.
+// Otherwise it can take limit² or pattern.size steps for each element of the pattern, however
+// narrow the window is.
+fn each_match<T>(
+  target: [T],
+  pattern: [T],
+  starts: Window,
+  limit: Size,
+  equal: pure fn(T, T) -> Bool,
+  visit: fn(Int, Size),
+) {
+  if limit <= word_size and pattern.size <= max(starts.last - starts.first, word_size) {
+    bitap.each_match(target, pattern, starts.first, starts.last, limit, equal, visit)
+  } else {
+    diagonals.each_match(target, pattern, starts.first, starts.last, limit, equal, visit)
+  }
 }
 
 // Does nothing. A closure's invariants can only name a function that the closure's code uses.

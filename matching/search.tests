@@ -41,6 +41,15 @@ test "a place that takes several attempts to reach is still the model's" {
   expect_model_place(target, pattern, 290, 295, 30)
 }
 
+test "the place is the model's on either side of the choice between Bitap and the diagonals" {
+  size = each(64, 65, 130)
+  (changes, budget) = each((0, 0), (6, 9), (300, 64), (300, 65))
+  var rng = random.new(u64(size + changes))
+  pattern = model.random_letters(edit rng, size)
+  target = model.random_letters(edit rng, 120) + model.drifted(edit rng, pattern, changes)
+  expect_model_place(target, pattern, 100, size / 2 + each(-1, 1), budget)
+}
+
 test "a match is found at exactly the search distance, and no further" {
   distance = each(1, 63, 64, 65, 256, 257, 1000)
   shifted = ".".repeat(distance) + "abcd"
