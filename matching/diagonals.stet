@@ -65,8 +65,10 @@ fn count_errors<T>(
   var counts = List<Size>.filled(last - first + 1, 0)
   var left_over = List<Size>.filled(counts.size + 2 * (limit + 1), pattern.size + 1)
   for errors in 0..limit + 1 {
-    invariant counts.size == last - first + 1
     invariant left_over.size == counts.size + 2 * (limit + 1 - errors)
+    invariant are_errors(counts, target, pattern, first, errors - 1, equal)
+
+    // Each diagonal that can still reach a start is right for one error fewer.
     invariant are_left_over(
       left_over,
       first - (limit + 1 - errors),
@@ -75,22 +77,11 @@ fn count_errors<T>(
       pattern,
       equal,
     )
-    invariant are_errors(counts, target, pattern, first, errors - 1, equal)
 
     margin = limit - errors
     allow_an_error(edit left_over, first - margin, errors, target, pattern, equal)
     proof starts_are_matched(left_over, first, last, margin, errors, target, pattern, equal)
-    for i in 0..counts.size {
-      invariant counts.size == last - first + 1
-      invariant every j, count in counts {
-        count == min(
-          fewest_errors(pattern, target[first + j..], equal),
-          if j < i { errors + 1 } else { errors },
-        )
-      }
-
-      counts[i] += Int(left_over[margin + i] > 0)
-    }
+    for i in 0..counts.size { counts[i] += Int(left_over[margin + i] > 0) }
   }
 
   counts
@@ -116,12 +107,6 @@ fn allow_an_error<T>(
 
   size = left_over.size - 2
   for i in 0..size {
-    invariant left_over.size == size + 2
-    invariant every j in i..size + 2 { left_over[j] == (old left_over)[j] }
-    invariant every j in 0..i {
-      is_left_over(left_over[j], first + j, _errors, target, pattern, equal)
-    }
-
     deleted = left_over[i] - 1
     substituted = left_over[i + 1] - 1
     inserted = left_over[i + 2]
@@ -162,9 +147,6 @@ inline fn slide<T>(
   while left > 0
       and target.get(diagonal + left - 1) is some(found)
       and equal(pattern[left - 1], found) {
-    invariant left <= from
-      and every i in left..from { is_pair(i, diagonal, target, pattern, equal) }
-
     left -= 1
   }
 

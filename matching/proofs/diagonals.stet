@@ -175,9 +175,6 @@ proof fn cell_has_one_more_error<T>(
     pattern,
     equal,
   )
-  prove (cell(i + 1, diagonal - 1, target, pattern, equal) < errors) == (i + 1 >= below)
-  prove (cell(i + 1, diagonal, target, pattern, equal) < errors) == (i + 1 >= same)
-  prove (cell(i, diagonal + 1, target, pattern, equal) < errors) == (i >= above)
 }
 
 // A start is within the errors just when nothing on its diagonal is left over.

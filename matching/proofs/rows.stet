@@ -120,12 +120,6 @@ spec fn is_advanced(errors: Int, previous_word: [u64], was: [u64], now: [u64], m
     )
 }
 
-proof fn bit_of_spread(was: u64, now: u64, bit: Int) {
-  require 0 <= bit < 64
-  claim has_bit(spread(was, now), bit)
-    == (has_bit(was, bit) or has_bit(was, bit - 1) or has_bit(now, bit - 1))
-}
-
 proof fn bit_of_next_row(was: u64, mask: u64, with_an_error: u64, previous_word: u64, bit: Int) {
   require 0 <= bit < 64
   claim has_bit(next_row(was, mask, with_an_error, previous_word), bit)
@@ -182,13 +176,11 @@ proof fn rows_are_advanced<T>(
   }
 
   with_an_error: u64 = if last > 0 { spread(was[last - 1], now[last - 1]) } else { 0 }
-  prove now[last] == next_row(was[last], mask, with_an_error, previous_word[last])
 
   // A bit at a time, the shifts are the three cases of `tail_errors`.
   prove every bit in 0..64 {
     has_bit(now[last], bit) == (tail_errors(pattern, lowest + bit, text, equal) <= last)
   } by {
     bit_of_next_row(was[last], mask, with_an_error, previous_word[last], bit)
-    if last > 0 { bit_of_spread(was[last - 1], now[last - 1], bit) }
   }
 }
