@@ -35,7 +35,9 @@ Make one with `Hunk.from_edit`, or write out its fields.
 | `before`, `after` | The context on each side. |
 | `budget` | The most insertions, deletions and substitutions allowed in `before`, `remove` and `after` together. |
 
-A hunk goes where it has the fewest errors, within `distance` elements of where it's expected, and to the nearest such place on a tie. Repetitive data can still attract it to the wrong one, so give it enough context, and a budget well below its length.
+A hunk goes where it has the fewest errors, within `distance` elements of where it's expected, and to the nearest such place on a tie. The distance is measured to the start of its context, so its errors can carry the edit itself that much further. Repetitive data can still attract it to the wrong one, so give it enough context, and a budget well below its length.
+
+Errors count the same in `remove` as in the context, so an applied hunk can overwrite someone else's change to those elements, and applying a patch twice can repeat its insertions. Check the stretch that a hunk with errors replaced, if that matters.
 
 `equal` is given an element of a hunk and then one of the target. It needn't be symmetric or transitive, so it can have wildcards.
 
