@@ -16,6 +16,10 @@ fn hunk(
   }
 }
 
+fn replacing(original: Str, start: Size, end: Size, insert: Str) -> Hunk<u8> {
+  Hunk.from_edit(original.bytes, start, end, insert.bytes, context: 4, budget: 2)
+}
+
 fn patch(target: Str, hunks: [Hunk<u8>], distance: Size = 0) -> Patched<u8> {
   apply(target.bytes, hunks, distance, (a, b) => a == b)
 }
@@ -106,6 +110,18 @@ test "two hunks that drift onto one place aren't both applied" {
   patched = patch("<cat>", hunks, distance: 9)
   expect text(patched) == "<dog>"
   expect patched.outcomes[0] == :rejected(:overlaps(1))
+}
+
+fn bin_edits() -> List<Hunk<u8>> {
+  original = "bin 1: 10 kg; bin 2: 10 kg;"
+  [replacing(original, 7, 9, "25"), replacing(original, 21, 23, "40")]
+}
+
+test "a stray hunk doesn't displace one that matches exactly" {
+  patched = patch("bin 2: 10 kg;", bin_edits(), distance: 50)
+  expect text(patched) == "bin 2: 40 kg;"
+  expect patched.outcomes
+    == [:rejected(:overlaps(1)), :applied(Placement { offset: -14, errors: 0, start: 7, end: 9 })]
 }
 
 test "insertions that drift together keep their original order" {
