@@ -123,6 +123,14 @@ pub fn apply<T: Copy>(
       and if outcome is :applied(place) { removes_what_it_meant_to(place, target, hunks[i], equal) }
   }
 
+  // A hunk never gives way to one that matches worse.
+  claim every i, outcome in result.outcomes {
+    if outcome is :rejected(:overlaps(other)) {
+      result.outcomes.get(other) is some(:applied(winner))
+        and matches_no_better_than(winner, target, hunks[i], distance, equal)
+    }
+  }
+
   // Applied hunks never overlap.
   claim every i, a in result.outcomes {
     every j, b in result.outcomes {

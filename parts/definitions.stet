@@ -89,6 +89,17 @@ pub spec fn removes_what_it_meant_to<T>(
     and (place.errors > 0 or search.is_at(target, hunk.remove, place.start, equal))
 }
 
+// Nowhere within the distance does the hunk have fewer errors than the winner has.
+pub spec fn matches_no_better_than<T>(
+  winner: Placement,
+  target: [T],
+  hunk: Hunk<T>,
+  distance: Size,
+  equal: pure fn(T, T) -> Bool,
+) -> Bool {
+  search.has_no_match(target, hunk.pattern(), hunk.expected(), distance, winner.errors - 1, equal)
+}
+
 // The other hunk was applied, and its edit comes first and collides with this hunk's place.
 pub spec fn is_blocked<T>(
   place: Placement,

@@ -85,6 +85,20 @@ fn drifted_scenario(seed: u64) -> Scenario {
   }
 }
 
+// Hunks with different errors compete for a short target, so one often collides with several.
+fn crowded_scenario(seed: u64) -> Scenario {
+  var rng = random.new(seed)
+  target = model.random_letters(edit rng, rng.below(16))
+  hunks = List.filled_by(rng.below(14), _ => {
+    original = model.drifted(edit rng, target, rng.below(5))
+    start = rng.below(original.size + 1)
+    end = min(start + [0, 1, 2, 6][rng.below(4)], original.size)
+    Hunk.from_edit(original, start, end, model.random_letters(edit rng, 2), rng.below(6), 3)
+  })
+
+  Scenario { target, hunks, distance: 3 }
+}
+
 // Each hunk is one to three words of Bitap's rows long, and its budget may be more than a word too.
 // The original repeats itself and has wildcards, so that partial matches and ties are common.
 fn long_scenario(seed: u64) -> Scenario {
@@ -202,6 +216,18 @@ test "hunks with any fields at all go where the model puts them" (
 ) {
   expect_model_outcomes(Scenario { target, hunks, distance })
   expect_just_the_reported_edits(Scenario { target, hunks, distance })
+}
+
+test "a hunk only gives way to one that collides with it and has no more errors" (seed: u64) {
+  Scenario { target, hunks, distance } = crowded_scenario(seed)
+  outcomes = fuzzypatch.apply(target, hunks, distance, model.fits).outcomes
+  for i, outcome in outcomes {
+    :rejected(:overlaps(other)) = outcome else continue
+    expect alone(target, hunks[i], distance) is :applied(loser)
+      and outcomes[other] is :applied(winner)
+      and overlap(winner, loser)
+      and winner.errors <= loser.errors
+  }
 }
 
 test "leaving out the rejected hunks makes no difference" (seed: u64) {
