@@ -4,7 +4,6 @@
 - **Is the error budget one number for the patch, or one for each hunk?** Each hunk has its own, which covers both readings.
 - **May applied hunks share context?** Yes. Only the stretches that they replace must not overlap. Otherwise two nearby edits that ordinary patching accepts would be rejected with no drift.
 - **Does one hunk's offset move the search for the next, as in GNU patch?** No. Each is looked for around its own position, so an offset is never more than the search distance, and one stray hunk can't drag others after it.
-- **Which of two overlapping hunks wins?** The one whose edit comes first in the sequence. The other is rejected, and isn't moved to its second-best place. So a hunk that has strayed with errors can displace one that matches exactly. The alternative is that fewer errors win.
 - **Should a hunk be rejected if the elements that it removes have changed?** It isn't, while that's within its budget. So changing "100" to "200" overwrites someone else's "900", with one error. The alternative is a separate budget for those elements.
 - **Should a hunk that has already been applied be recognized?** It isn't. Inserting "oat " in "buy oat milk" again gives "buy oat oat milk", if that's within its budget. The alternative is a rejection of its own.
 - **With no context on one side, is a changed element at that edge part of what's removed?** Usually not, since removing less wins a tie. So "cat" to "dog" makes "cab" into "dogb" at the very end of the sequence, and into "dog" anywhere that has context. The alternative risks removing someone else's element.
@@ -17,6 +16,8 @@
 4. Applied hunks never overlap.
 5. I get a report on every hunk: its offset and error count, or why it was rejected.
 6. Nothing changes but what the applied hunks report, so a rejected hunk changes nothing.
+7. A hunk is only rejected as an overlap by an applied hunk that collides with it and has no more errors.
+8. A patch of 100,000 hunks takes about as long as placing and sorting its hunks does, whatever their errors and however they're listed.
 
 ## Other rules
 - Of two matches that are equally good and equally near, the earlier one wins.

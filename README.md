@@ -49,7 +49,9 @@ Errors count the same in `remove` as in the context, so an applied hunk can over
 | `:applied(place)` | The match, with its context, starts `place.offset` elements later than expected, and has `place.errors` errors. The insertion replaced `target[place.start..place.end]`. |
 | `:rejected(:no_match)` | Every place within the distance is over the budget. |
 | `:rejected(:out_of_range)` | No place in the target is within the distance, as when it has become much shorter. |
-| `:rejected(:overlaps(i))` | Its edit collides with that of hunk `i`, which comes first in the sequence and was applied. Hunks may share context. |
+| `:rejected(:overlaps(i))` | Its edit collides with that of hunk `i`, which was applied ahead of it. If several were, `i` is the one whose edit comes first in the result. Hunks may share context. |
+
+Overlaps are settled by taking the hunks with the fewest errors first, and those with equal errors in the order of their edits. A rejected hunk blocks no other, and isn't moved to its second-best place.
 
 ## Cost
 A hunk can be any length. Bitap searches for those of up to 64 elements, and for longer ones while the errors are few and the window is wider than the hunk. Otherwise a search along the diagonals of the table of edit distances finds the same place faster.
@@ -73,7 +75,8 @@ These hold for every call of `apply`, with hunks of any length. Errors are count
 - **Every hunk gets one outcome.**
 - **An applied hunk is at its best place.** That's within the search distance and the budget. No place within the distance has fewer errors, and of those that tie it's the nearest, and then the earliest. Its reported errors are exactly the fewest there.
 - **It replaces the right stretch.** Of the ways to line it up there with those errors, it takes the one that removes least, and then the latest. The stretch's size differs from that of `remove` by no more than the errors, and with no errors it's just those elements.
-- **A rejection's reason is true.** `:out_of_range` means that no place in the target is within the distance, and `:no_match` that some are, and all of them are over the budget. `:overlaps(i)` means that hunk `i` was applied, comes first, and collides with this hunk's edit at its best place.
+- **A rejection's reason is true.** `:out_of_range` means that no place in the target is within the distance, and `:no_match` that some are, and all of them are over the budget. `:overlaps(i)` means that hunk `i` was applied, collides with this hunk's edit at its best place, and has fewer errors, or has as many and comes first. Of all such hunks, it's the first in the result.
+- **A hunk never gives way to one that matches worse.**
 - **An intact copy within the distance is never passed over.** The hunk is applied with no errors, unless another is in its way. That needn't be the copy that you meant, if there are several.
 - **The stretches that applied hunks replace never overlap.**
 - **Nothing else changes.** The result is the target with each applied hunk's insertion in place of its reported stretch, so a rejected hunk changes nothing. Edits that start at one place go shortest first, then in the order that they had in the original, and then in the patch's order.

@@ -8,6 +8,7 @@ import ./matching/alignment { Alignment, Pieces }
 import ./matching/bitap
 import ./matching/distance { a_copy_has_no_errors, fewest_errors, no_errors_make_a_copy }
 import ./matching/search
+import ./parts/max_tree { MaxTree }
 
 // One edit, described in terms of the sequence that the patch was made for.
 pub data Hunk<T> {

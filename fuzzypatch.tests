@@ -43,7 +43,7 @@ test "a hunk that doesn't match changes nothing" {
   expect patched.outcomes[0] == :rejected(:no_match)
 }
 
-test "of two edits that overlap, the one that comes first in the sequence is applied" {
+test "of two exact edits that overlap, the one that comes first in the sequence is applied" {
   patched = patch("abcdef", [hunk(2, "", "cde", "Y", ""), hunk(1, "", "bc", "X", "")])
   expect text(patched) == "aXdef"
   expect patched.outcomes[0] == :rejected(:overlaps(1))
@@ -122,6 +122,39 @@ test "a stray hunk doesn't displace one that matches exactly" {
   expect text(patched) == "bin 2: 40 kg;"
   expect patched.outcomes
     == [:rejected(:overlaps(1)), :applied(Placement { offset: -14, errors: 0, start: 7, end: 9 })]
+}
+
+test "with equal errors, the edit that came first wins" {
+  patched = patch("bin 3: 10 kg;", bin_edits(), distance: 50)
+  expect text(patched) == "bin 3: 25 kg;"
+  expect patched.outcomes
+    == [:applied(Placement { offset: 0, errors: 1, start: 7, end: 9 }), :rejected(:overlaps(0))]
+}
+
+test "a hunk that lost to a better match doesn't block a worse one, or name it" {
+  hunks = [
+    hunk(2, "ab", "cXYf", "1", "gh", budget: 2),
+    hunk(5, "de", "fZhi", "2", "jk", budget: 2),
+    hunk(8, "gh", "ijk", "3", "lm", budget: 2),
+  ]
+
+  patched = patch("abcdefghijklmnop", hunks, distance: 50)
+  expect text(patched) == "ab1gh3lmnop"
+  expect patched.order == [0, 2]
+  expect patched.outcomes[1] == :rejected(:overlaps(2))
+}
+
+test "of the better matches in its way, a rejection names the first in the result" {
+  hunks = [
+    hunk(2, "ab", "cdXfYhi", "1", "jk", budget: 2),
+    hunk(8, "gh", "ij", "2", "kl", budget: 2),
+    hunk(2, "ab", "cd", "3", "Zf", budget: 2),
+  ]
+
+  patched = patch("abcdefghijklmnop", hunks, distance: 50)
+  expect text(patched) == "ab3efgh2klmnop"
+  expect patched.order == [2, 1]
+  expect patched.outcomes[0] == :rejected(:overlaps(2))
 }
 
 test "insertions that drift together keep their original order" {

@@ -100,7 +100,8 @@ pub spec fn matches_no_better_than<T>(
   search.has_no_match(target, hunk.pattern(), hunk.expected(), distance, winner.errors - 1, equal)
 }
 
-// The other hunk was applied, and its edit comes first and collides with this hunk's place.
+// The other hunk was applied and is in the way of this hunk's place. Of all such hunks, its edit
+// comes first.
 pub spec fn is_blocked<T>(
   place: Placement,
   index: Int,
@@ -110,9 +111,28 @@ pub spec fn is_blocked<T>(
 ) -> Bool {
   other != index
     and outcomes.get(other) is some(:applied(winner))
-    and winner.start < place.end
-    and place.start < winner.end
-    and comes_first(winner, other, place, index, hunks)
+    and is_in_the_way(winner, other, place, index, hunks)
+    and every i, outcome in outcomes {
+      if i != other
+          and outcome is :applied(rival)
+          and is_in_the_way(rival, i, place, index, hunks) {
+        comes_first(winner, other, rival, i, hunks)
+      }
+    }
+}
+
+// The edits collide, and `a` has fewer errors, or has as many and comes first.
+pub spec fn is_in_the_way<T>(
+  a: Placement,
+  a_index: Int,
+  b: Placement,
+  b_index: Int,
+  hunks: [Hunk<T>],
+) -> Bool {
+  a.start < b.end
+    and b.start < a.end
+    and (a.errors < b.errors
+      or (a.errors == b.errors and comes_first(a, a_index, b, b_index, hunks)))
 }
 
 // Edits go by their starts and then shortest first, in the target and then in the original. Other

@@ -51,6 +51,109 @@ proof fn only_errors_change_the_removal<T>(
   }
 }
 
+// The hunks that are in the way of the one whose turn it is have all had theirs, so they're in
+// `ends`.
+proof fn first_is_the_blocker<T>(
+  first: Int,
+  done: Int,
+  turns: [Size],
+  order: [Size],
+  ends: [Size],
+  hunks: [Hunk<T>],
+  found: [Outcome],
+  outcomes: [Outcome],
+) {
+  require is_settled_until(done, turns, order, ends, found, outcomes) and done < turns.size
+  require is_best_first(turns, order, found) and is_in_sequence(order, hunks, found)
+  require every index in 0..found.size { order.has(index) }
+  require 0 <= first < order.size
+  require outcomes[order[turns[done]]] is :applied(place)
+    and outcomes[order[first]] is :applied(kept)
+    and kept.start < place.end
+    and ends[first] > place.start
+    and every rank in 0..first { ends[rank] <= place.start }
+
+  spec index = order[turns[done]]
+  claim outcomes[index] is :applied(place)
+    and is_blocked(place, index, order[first], hunks, outcomes)
+
+  :applied(place) = outcomes[index] else return
+  :applied(kept) = outcomes[order[first]] else return
+  prove turns.has(first)
+  prove is_in_the_way(kept, order[first], place, index, hunks)
+  prove every rank in turns {
+    if rank != first
+        and outcomes[order[rank]] is :applied(rival)
+        and is_in_the_way(rival, order[rank], place, index, hunks) {
+      comes_first(kept, order[first], rival, order[rank], hunks)
+    }
+  }
+
+  prove every rank, i in order {
+    if rank != first
+        and outcomes[i] is :applied(rival)
+        and is_in_the_way(rival, i, place, index, hunks) {
+      comes_first(kept, order[first], rival, i, hunks)
+    }
+  } by {
+    prove turns.has(rank)
+  }
+}
+
+// A hunk is in nobody's way until it has had its turn, so rejecting it undoes no earlier rejection.
+proof fn rejections_stand<T>(
+  other: Int,
+  done: Int,
+  turns: [Size],
+  order: [Size],
+  ends: [Size],
+  hunks: [Hunk<T>],
+  found: [Outcome],
+  before: [Outcome],
+  after: [Outcome],
+) {
+  require is_settled_until(done, turns, order, ends, found, before) and done < turns.size
+  require is_best_first(turns, order, found) and is_in_sequence(order, hunks, found)
+  require every i in 0..found.size { order.has(i) }
+  require every i, outcome in before {
+    outcome == found[i] or has_lost_its_place(i, hunks, found, before)
+  }
+
+  spec index = order[turns[done]]
+
+  require before[index] is :applied(place) and is_blocked(place, index, other, hunks, before)
+  require after.size == before.size and every i, outcome in after {
+    if i == index {
+      outcome is :rejected(:overlaps(named)) and named == other
+    } else {
+      outcome == before[i]
+    }
+  }
+
+  claim every i, outcome in after {
+    outcome == found[i] or has_lost_its_place(i, hunks, found, after)
+  }
+
+  prove every rank in turns {
+    if before[order[rank]] != found[order[rank]]
+        and before[order[rank]] is :rejected(:overlaps(named)) {
+      named != index
+    }
+  }
+
+  prove every rank, i in order {
+    if before[i] != found[i] and before[i] is :rejected(:overlaps(named)) { named != index }
+  } by {
+    prove turns.has(rank)
+  }
+
+  prove every i, outcome in before {
+    if outcome != found[i] and outcome is :rejected(:overlaps(named)) { named != index }
+  } by {
+    prove order.has(i)
+  }
+}
+
 proof fn unmoved_hunks_patch_plainly<T>(
   target: [T],
   hunks: [Hunk<T>],

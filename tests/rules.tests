@@ -145,21 +145,35 @@ fn alone(target: [Letter], hunk: Hunk<Letter>, distance: Size) -> Outcome {
 
 fn overlap(a: Placement, b: Placement) -> Bool { a.start < b.end and b.start < a.end }
 
+// What the model makes of a whole patch. Each hunk is compared with all those applied ahead of it.
+fn together(target: [Letter], hunks: [Hunk<Letter>], distance: Size) -> List<Outcome> {
+  var outcomes = hunks.map(hunk => alone(target, hunk, distance))
+  var placed = List<Placed>(), applied = List<Placed>()
+  for index, hunk in hunks {
+    :applied(place) = outcomes[index] else continue
+    in_result = (place.start, place.end, hunk.position, hunk.remove.size, index)
+    placed.push(Placed { index, place, in_result })
+  }
+
+  for next in placed.sorted_by(one => (one.place.errors, one.in_result)) {
+    in_its_way = applied.filter(one => overlap(one.place, next.place))
+    if in_its_way.min_by(one => one.in_result) is some(first) {
+      outcomes[next.index] = :rejected(:overlaps(first.index))
+    } else {
+      applied.push(next)
+    }
+  }
+
+  outcomes
+}
+
+data Placed { index: Size, place: Placement, in_result: (Int, Int, Int, Int, Int) }
+
 fn expect_model_outcomes(scenario: Scenario) {
   Scenario { target, hunks, distance } = scenario
   outcomes = fuzzypatch.apply(target, hunks, distance, model.fits).outcomes
-  expect outcomes.size == hunks.size
+  expect outcomes == together(target, hunks, distance)
   for i, outcome in outcomes {
-    expected = alone(target, hunks[i], distance)
-    if outcome is :rejected(:overlaps(other)) {
-      expect expected is :applied(loser)
-        and outcomes[other] is :applied(winner)
-        and overlap(winner, loser)
-        and winner.start <= loser.start
-    } else {
-      expect outcome == expected
-    }
-
     :applied(place) = outcome else continue
     expect not outcomes[..i].any(earlier => earlier is :applied(other) and overlap(place, other))
   }
@@ -189,6 +203,11 @@ test "each hunk goes where the model puts it, unless an applied one is in its wa
 
 test "the result is the target with just the reported edits" (seed: u64) {
   expect_just_the_reported_edits(drifted_scenario(seed))
+}
+
+test "so it is when many hunks compete" (seed: u64) {
+  expect_model_outcomes(crowded_scenario(seed))
+  expect_just_the_reported_edits(crowded_scenario(seed))
 }
 
 test "so it is for hunks that are longer than a word" (seed: u64) {
