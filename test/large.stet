@@ -51,6 +51,38 @@ fn many_hunks(original: [u8]) {
   )
 }
 
+// Its context ends in elements that match nothing, so it has just that many errors where it is.
+fn with_errors(original: [u8], start: Size, end: Size, insert: Str, errors: Size) -> Hunk<u8> {
+  var hunk = Hunk.from_edit(original, start, end, insert.bytes, 0, errors)
+  hunk.after.grow_by(errors, '-')
+  hunk
+}
+
+// With this many hunks, any way of settling overlaps that's quadratic runs out of time.
+fn rival_pairs(original: [u8]) {
+  var rng = random.new(5), hunks = List<Hunk<u8>>()
+  for at in 10..original.size by 20 {
+    errors = rng.below(3)
+    hunks.push(with_errors(original, at - 1, at + 1, "y", errors + 1))
+    hunks.push(with_errors(original, at, at + 1, "x", errors))
+  }
+
+  rng.shuffle(edit hunks)
+  check("a million hunks, in rival pairs", original, hunks, 0, overwritten(original, 10, 20, 'x'))
+}
+
+// Every insertion is in the way of every removal.
+fn pile_of_rivals(original: [u8]) {
+  var rng = random.new(6), hunks = List<Hunk<u8>>()
+  for _ in 0..500_000 {
+    hunks.push(with_errors(original, 9, 11, "y", 2))
+    hunks.push(with_errors(original, 10, 10, "x", rng.below(2)))
+  }
+
+  expected = original[..10] + List.filled(500_000, u8('x')) + original[10..]
+  check("a million hunks, all at one place", original, hunks, 0, expected)
+}
+
 fn wide_search(original: [u8]) {
   at = original.size - 100
   hunk = Hunk { ..Hunk.from_edit(original, at, at + 1, "x".bytes, 30, 4), position: 30 }
@@ -95,6 +127,8 @@ fn moved_padding() {
 fn main() {
   original = random_bases(1, 10_000_000)
   many_hunks(original)
+  rival_pairs(original)
+  pile_of_rivals(original)
   wide_search(original)
   long_hunk(original)
   repetitive_data()
