@@ -53,6 +53,10 @@ Errors count the same in `remove` as in the context, so an applied hunk can over
 
 Overlaps are settled by taking the hunks with the fewest errors first, and those with equal errors in the order of their edits. A rejected hunk blocks no other, and isn't moved to its second-best place.
 
+## Limits
+- With no context on one side, a changed element at that edge may be left. So "cat" to "dog" makes "the cab" into "the dogb".
+- Neighboring edits can change places when what's between them has drifted, and both count as applied.
+
 ## Cost
 A hunk can be any length. Bitap searches for those of up to 64 elements, and for longer ones while the errors are few and the window is wider than the hunk. Otherwise a search along the diagonals of the table of edit distances finds the same place faster.
 - A hunk that hasn't drifted takes time in proportion to its length.
