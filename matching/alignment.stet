@@ -43,9 +43,7 @@ pub fn align<T>(
   spec fewest = fewest_errors(pieces.before + pieces.remove + pieces.after, text[from..], equal)
   claim if result is some(path) { path.errors == fewest } else { fewest > limit }
 
-  var band = Band { first: from - limit, cells: List.filled(2 * limit + 1, none) }
-  band.cells[limit] = Alignment { errors: 0, start: from, end: from }
-
+  var band = Band.new(from, limit)
   band.cross(text, pieces.before, equal)
   spec past_before = band
   band.cut(:start)
@@ -67,6 +65,25 @@ pub fn align<T>(
   )
   proof best_cut_has_fewest_errors(best, limit, text, from, pieces, equal)
   if best is some(path) and path.errors <= limit { path } else { none }
+}
+
+// Whether at most `limit` errors turn the piece into the whole of the text.
+pub fn is_within<T>(piece: [T], text: [T], limit: Size, equal: pure fn(T, T) -> Bool) -> Bool {
+  claim never panics
+  claim terminates
+  claim result == (edit_distance(piece, text, equal) <= limit)
+
+  var band = Band.new(0, limit)
+  band.cross(text, piece, equal)
+  prove band.reaches(text.size, Alignment { errors: 0, start: 0, end: 0 }, piece, text, equal)
+  band.cells.get(text.size - band.first) is some(some(path)) and path.errors <= limit
+}
+
+// Its one path starts at `from`, and has room to stray by `limit` columns on each side.
+fn Band.new(from: Size, limit: Size) -> Band {
+  var band = Band { first: from - limit, cells: List.filled(2 * limit + 1, none) }
+  band.cells[limit] = Alignment { errors: 0, start: from, end: from }
+  band
 }
 
 type Bound = start | end

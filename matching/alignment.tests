@@ -34,3 +34,13 @@ test "the alignment is the best of all cuts" (
     expect align(text, 0, Pieces { before, remove, after }, limit, model.fits) == expected
   }
 }
+
+test "a piece is within a limit just when its edit distance is" (
+  piece: List<Letter>,
+  text: List<Letter>,
+) {
+  errors = model.edit_distance(piece, text)
+  for limit in 0..=errors + 1 {
+    expect is_within(piece, text, limit, model.fits) == (errors <= limit)
+  }
+}

@@ -23,6 +23,10 @@ pub fn prefix_distances(pattern: [Letter], text: [Letter]) -> List<Int> {
   row
 }
 
+pub fn edit_distance(pattern: [Letter], text: [Letter]) -> Int {
+  prefix_distances(pattern, text)[text.size]
+}
+
 // The fewest errors of any match that begins at `start`.
 pub fn errors_at(target: [Letter], pattern: [Letter], start: Size) -> Int {
   prefix_distances(pattern, target[start..]).min() else panic("there's always the empty prefix")
