@@ -6,7 +6,9 @@ part parts/definitions, parts/edits, parts/proofs
 
 import ./matching/alignment { Alignment, Pieces }
 import ./matching/bitap
-import ./matching/distance { a_copy_has_no_errors, fewest_errors, no_errors_make_a_copy }
+import ./matching/distance {
+  a_copy_has_no_errors, edit_distance, fewest_errors, no_errors_make_a_copy, parts_cost_no_less,
+}
 import ./matching/search
 import ./parts/max_tree { MaxTree }
 
@@ -21,6 +23,9 @@ pub data Hunk<T> {
   // The most insertions, deletions and substitutions by which the target may differ from before,
   // remove and after together. Keep it well below their total size, or any place will do.
   budget: Size,
+  // The most errors by which the stretch that it replaces may differ from remove. It's for refusing
+  // to overwrite someone else's change, and has no say in where the hunk goes.
+  removal_budget: Size? = none,
 }
 
 // Describes replacing original[start..end] with `insert`. The hunk has `context` elements on each
@@ -32,9 +37,11 @@ pub fn Hunk.from_edit<T: Copy>(
   insert: [T],
   context: Size,
   budget: Size,
+  removal_budget: Size? = none,
 ) -> Hunk<T> {
   require start <= end <= original.size
   claim result.position == start and result.budget == budget
+  claim result.removal_budget == removal_budget
   claim identical(result.before[..], original[max(start - context, 0)..start])
     and identical(result.remove[..], original[start..end])
     and identical(result.after[..], original[end..min(end + context, original.size)])
@@ -47,6 +54,7 @@ pub fn Hunk.from_edit<T: Copy>(
     insert: copy insert,
     after: copy original[end..].first_items(context),
     budget,
+    removal_budget,
   }
 }
 
@@ -63,9 +71,10 @@ pub data Placement {
 }
 
 pub type Rejection =
-  | out_of_range          // No part of the target is within the search distance.
-  | no_match              // Every place within the search distance has more errors than the budget.
+  | out_of_range  // No part of the target is within the search distance.
+  | no_match  // Every place within the search distance has more errors than the budget.
   | overlaps(hunk: Size)  // Its edit collides with that of the applied hunk that has this index.
+  | conflict(place: Placement)  // It would have gone here, but is over its removal budget.
 
 Outcome is Shown {
   fn text(self) -> Text {
@@ -75,6 +84,8 @@ Outcome is Shown {
       :rejected(:out_of_range) => "rejected: the search window is outside the target"
       :rejected(:no_match) => "rejected: no match within its budget"
       :rejected(:overlaps(hunk)) => "rejected: overlaps hunk {hunk}"
+      :rejected(:conflict(place)) =>
+        "rejected: conflicts with a change at {place.start}..{place.end}"
     }
   }
 }
@@ -110,6 +121,7 @@ pub fn apply<T: Copy>(
     if outcome is :rejected(:overlaps(other)) {
       any place: Placement {
         belongs_at(place, target, hunks[i], distance, equal)
+          and not is_over_removal_budget(place, target, hunks[i], equal)
           and is_blocked(place, i, other, hunks, result.outcomes)
       }
     } else {
@@ -123,6 +135,9 @@ pub fn apply<T: Copy>(
     takes_any_intact_copy(outcome, target, hunks[i], distance, equal)
       and if outcome is :applied(place) { removes_what_it_meant_to(place, target, hunks[i], equal) }
   }
+
+  // A removal budget of 0 overwrites nobody's change, and only a real change is a conflict.
+  claim every i, outcome in result.outcomes { respects_changes(outcome, target, hunks[i], equal) }
 
   // A hunk never gives way to one that matches worse.
   claim every i, outcome in result.outcomes {
@@ -184,6 +199,10 @@ fn locate<T: Copy>(
     }
   }
 
+  claim respects_changes(result, target, hunk, equal) by {
+    changes_are_respected(result, target, hunk, distance, equal)
+  }
+
   claim if is_in_place(target, hunk, equal) { is_unmoved(result, hunk) }
 
   expected = hunk.position - hunk.before.size
@@ -198,5 +217,27 @@ fn locate<T: Copy>(
     target, found.start, pieces, found.errors, equal,
   ) else panic("a match can be aligned with as few errors as the search counted")
 
-  :applied(Placement { offset: found.start - expected, errors, start, end })
+  place = Placement { offset: found.start - expected, errors, start, end }
+  if has_conflict(place, target, hunk, equal) {
+    :rejected(:conflict(place))
+  } else {
+    :applied(place)
+  }
+}
+
+fn has_conflict<T>(
+  place: Placement,
+  target: [T],
+  hunk: Hunk<T>,
+  equal: pure fn(T, T) -> Bool,
+) -> Bool {
+  proved require place.cuts().fits(target, hunk.expected() + place.offset, hunk.pieces(), equal)
+  claim never panics
+  claim terminates
+  claim result == is_over_removal_budget(place, target, hunk, equal)
+
+  // The removal has no more errors than the whole match, so a generous budget costs nothing.
+  limit = hunk.removal_budget else return false
+  limit < place.errors
+    and not alignment.is_within(hunk.remove, target[place.start..place.end], limit, equal)
 }

@@ -16,8 +16,14 @@ fn hunk(
   }
 }
 
-fn replacing(original: Str, start: Size, end: Size, insert: Str) -> Hunk<u8> {
-  Hunk.from_edit(original.bytes, start, end, insert.bytes, context: 4, budget: 2)
+fn replacing(
+  original: Str,
+  start: Size,
+  end: Size,
+  insert: Str,
+  removal_budget: Size? = none,
+) -> Hunk<u8> {
+  Hunk.from_edit(original.bytes, start, end, insert.bytes, 4, 2, removal_budget)
 }
 
 fn patch(target: Str, hunks: [Hunk<u8>], distance: Size = 0) -> Patched<u8> {
@@ -167,6 +173,62 @@ test "an insertion stays ahead of a replacement whose elements have already gone
   dog = hunk(4, "the ", "cat", "dog", " sat", budget: 3)
   expect text(patch("the  sat", [big, dog])) == "the big dog sat"
   expect text(patch("the  sat", [dog, big])) == "the big dog sat"
+}
+
+fn raise(removal_budget: Size?) -> Hunk<u8> {
+  replacing("pay 100 now", 4, 7, "200", removal_budget)
+}
+
+test "a hunk that's over its removal budget is a conflict, and changes nothing" {
+  patched = patch("pay 900 now", [raise(removal_budget: 0)], distance: 50)
+  expect text(patched) == "pay 900 now"
+  expect patched.outcomes
+    == [:rejected(:conflict(Placement { offset: 0, errors: 1, start: 4, end: 7 }))]
+  expect "{patched.outcomes[0]}" == "rejected: conflicts with a change at 4..7"
+}
+
+test "within its removal budget, or with none, a hunk overwrites a change" {
+  for change in [raise(1), raise(1 << 56), raise(none)] {
+    expect text(patch("pay 900 now", [change], distance: 50)) == "pay 200 now"
+  }
+}
+
+test "drift in the context, or beside the removal, is no conflict" {
+  start = each("Pay ", "pay $")
+  patched = patch("{start}100 now", [raise(removal_budget: 0)], distance: 50)
+  expect text(patched) == "{start}200 now"
+  expect patched.outcomes[0] is :applied(place) and place.errors == 1
+}
+
+test "an element that drifted in beside the removal is kept, even if it repeats the last" {
+  expect text(patch("pay 1000 now", [raise(removal_budget: 0)], distance: 50)) == "pay 2000 now"
+}
+
+test "a hunk that has no place keeps that reason, whatever its removal budget" {
+  strict = raise(removal_budget: 0)
+  expect patch("pay 999 now", [strict], distance: 50).outcomes == [:rejected(:no_match)]
+  expect patch("pay 900 now", [Hunk { ..strict, position: 99 }], distance: 50).outcomes
+    == [:rejected(:out_of_range)]
+}
+
+test "a conflict isn't moved to a place where it would have none" {
+  patched = patch("pay 900 now, Pay 100 now", [raise(removal_budget: 0)], distance: 50)
+  expect patched.outcomes[0] is :rejected(:conflict(place)) and place.offset == 0
+}
+
+test "a conflict blocks no other hunk" {
+  hunks = [raise(removal_budget: 0), replacing("pay 100 now", 6, 7, "5", removal_budget: 0)]
+  patched = patch("pay 900 now", hunks, distance: 50)
+  expect text(patched) == "pay 905 now"
+  expect patched.outcomes[0] is :rejected(:conflict(_))
+  expect patched.outcomes[1] is :applied(place) and place.errors == 1
+}
+
+test "a changed element at an edge with no context is left, unless that's a conflict" {
+  dog = replacing("the cat", 4, 7, "dog")
+  expect text(patch("the cab", [dog], distance: 50)) == "the dogb"
+  expect patch("the cab", [Hunk { ..dog, removal_budget: 0 }], distance: 50).outcomes
+    == [:rejected(:conflict(Placement { offset: 0, errors: 1, start: 4, end: 6 }))]
 }
 
 test "the largest positions, distances and budgets don't overflow" {

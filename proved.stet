@@ -23,7 +23,7 @@ pub fn apply_to_lines(
 }
 
 // A hunk that's made from an edit makes just that edit to the original, whatever its context and
-// budget, and however repetitive the original is.
+// budgets, and however repetitive the original is.
 pub fn edit_by_patching(
   original: [Int],
   start: Size,
@@ -31,11 +31,12 @@ pub fn edit_by_patching(
   insert: [Int],
   context: Size,
   budget: Size,
+  removal_budget: Size?,
   distance: Size,
 ) -> List<Int> {
   require start <= end <= original.size
   claim result == original[..start] + insert + original[end..]
 
-  hunk = Hunk.from_edit(original, start, end, insert, context, budget)
+  hunk = Hunk.from_edit(original, start, end, insert, context, budget, removal_budget)
   fuzzypatch.apply(original, [hunk], distance, (a, b) => a == b).items
 }

@@ -43,6 +43,18 @@ pub spec fn belongs_at<T>(
     and alignment.beats_every_cut(place.cuts(), place.errors, target, from, hunk.pieces(), equal)
 }
 
+// The hunk has a removal budget, and the stretch differs from what it removes by more than that.
+pub spec fn is_over_removal_budget<T>(
+  place: Placement,
+  target: [T],
+  hunk: Hunk<T>,
+  equal: pure fn(T, T) -> Bool,
+) -> Bool {
+  hunk.removal_budget is some(limit)
+    and place.start <= place.end <= target.size
+    and edit_distance(hunk.remove, target[place.start..place.end], equal) > limit
+}
+
 // This is the outcome of a hunk that has the target to itself.
 pub spec fn is_right_alone<T>(
   outcome: Outcome,
@@ -54,6 +66,9 @@ pub spec fn is_right_alone<T>(
   is_in_range = -distance <= hunk.expected() <= target.size + distance
   match outcome {
     :applied(place) => belongs_at(place, target, hunk, distance, equal)
+      and not is_over_removal_budget(place, target, hunk, equal)
+    :rejected(:conflict(place)) => belongs_at(place, target, hunk, distance, equal)
+      and is_over_removal_budget(place, target, hunk, equal)
     :rejected(:out_of_range) => not is_in_range
     :rejected(:no_match) => is_in_range
       and search.has_no_match(target, hunk.pattern(), hunk.expected(), distance, hunk.budget, equal)
@@ -87,6 +102,33 @@ pub spec fn removes_what_it_meant_to<T>(
 ) -> Bool {
   (place.end - place.start - hunk.remove.size).abs() <= place.errors
     and (place.errors > 0 or search.is_at(target, hunk.remove, place.start, equal))
+}
+
+// With a removal budget of 0, an applied hunk removes just the elements that it names. A hunk only
+// has a conflict if it removes something, and that has changed.
+pub spec fn respects_changes<T>(
+  outcome: Outcome,
+  target: [T],
+  hunk: Hunk<T>,
+  equal: pure fn(T, T) -> Bool,
+) -> Bool {
+  match outcome {
+    :applied(place) => hunk.removal_budget != 0 or is_unchanged(place, target, hunk, equal)
+    :rejected(:conflict(place)) =>
+      hunk.remove.size > 0 and not is_unchanged(place, target, hunk, equal)
+    :rejected(_) => true
+  }
+}
+
+// The stretch is just the elements that the hunk removes.
+pub spec fn is_unchanged<T>(
+  place: Placement,
+  target: [T],
+  hunk: Hunk<T>,
+  equal: pure fn(T, T) -> Bool,
+) -> Bool {
+  place.end == place.start + hunk.remove.size
+    and search.is_at(target, hunk.remove, place.start, equal)
 }
 
 // Nowhere within the distance does the hunk have fewer errors than the winner has.

@@ -51,8 +51,39 @@ proof fn only_errors_change_the_removal<T>(
   }
 }
 
-// The hunks that are in the way of the one whose turn it is have all had theirs, so they're in
-// `ends`.
+proof fn changes_are_respected<T>(
+  outcome: Outcome,
+  target: [T],
+  hunk: Hunk<T>,
+  distance: Size,
+  equal: pure fn(T, T) -> Bool,
+) {
+  require is_right_alone(outcome, target, hunk, distance, equal)
+  claim respects_changes(outcome, target, hunk, equal)
+
+  if outcome is :applied(place) and hunk.removal_budget == 0 {
+    no_errors_make_a_copy(hunk.remove, target[place.start..place.end], equal)
+  }
+
+  :rejected(:conflict(place)) = outcome else return
+  if is_unchanged(place, target, hunk, equal) {
+    a_copy_has_no_errors(hunk.remove, target[place.start..place.end], equal)
+  }
+
+  // Whatever an insertion removed could count as context instead, for no more errors.
+  if hunk.remove.is_empty() {
+    from = hunk.expected() + place.offset
+    parts_cost_no_less(hunk.before, hunk.remove, target[from..place.end], place.start - from, equal)
+    prove every until in place.end..=target.size {
+      hunk.pieces().errors(target, from, place.end, place.end, until, equal)
+        <= hunk.pieces().errors(target, from, place.start, place.end, until, equal)
+    }
+
+    prove place.start == place.end
+  }
+}
+
+// All that are in the way of the hunk whose turn it is have had their turns, so they're in `ends`.
 proof fn first_is_the_blocker<T>(
   first: Int,
   done: Int,

@@ -97,6 +97,9 @@ fn long_hunk(original: [u8]) {
   expected = target[..923] + "x".bytes + target[1_000_923..]
   check("a hunk of a million, with 50 errors", target, [hunk], 1000, expected)
 
+  strict = Hunk { ..hunk, removal_budget: 49 }
+  check("the same, as a conflict", target, [strict], 1000, target)
+
   stranger = Hunk.from_edit(random_bases(3, 10_000), 0, 10_000, [], 0, 1000)
   check("a hunk of 10,000 that misses a budget of 1,000", original, [stranger], 1000, original)
 }

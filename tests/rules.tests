@@ -128,6 +128,16 @@ fn long_scenario(seed: u64) -> Scenario {
   }
 }
 
+// Gives most of the hunks a removal budget, which is below `bound`.
+fn with_removal_budgets(take scenario: Scenario, bound: Size, seed: u64) -> Scenario {
+  var rng = random.new(~seed)
+  for edit hunk in scenario.hunks {
+    if rng.below(4) > 0 { hunk.removal_budget = rng.below(bound) }
+  }
+
+  scenario
+}
+
 // What the model makes of a hunk that has the target to itself.
 fn alone(target: [Letter], hunk: Hunk<Letter>, distance: Size) -> Outcome {
   expected = hunk.position - hunk.before.size
@@ -140,7 +150,13 @@ fn alone(target: [Letter], hunk: Hunk<Letter>, distance: Size) -> Outcome {
     else return :rejected(:no_match)
 
   (_, start, end) = model.best_cut(target[at..], hunk.before, hunk.remove, hunk.after)
-  :applied(Placement { offset: at - expected, errors, start: at + start, end: at + end })
+  place = Placement { offset: at - expected, errors, start: at + start, end: at + end }
+  if hunk.removal_budget is some(limit)
+      and model.edit_distance(hunk.remove, target[place.start..place.end]) > limit {
+    return :rejected(:conflict(place))
+  }
+
+  :applied(place)
 }
 
 fn overlap(a: Placement, b: Placement) -> Bool { a.start < b.end and b.start < a.end }
@@ -216,6 +232,18 @@ test "so it is for hunks that are longer than a word" (seed: u64) {
   expect_just_the_reported_edits(long_scenario(seed))
 }
 
+test "so it is for hunks that have removal budgets" (seed: u64) {
+  for scenario in [drifted_scenario(seed), crowded_scenario(seed)] {
+    expect_model_outcomes(with_removal_budgets(scenario, 3, seed))
+    expect_just_the_reported_edits(with_removal_budgets(scenario, 3, seed))
+  }
+}
+
+test "so it is for long hunks that have removal budgets" (seed: u64) {
+  set_time_limit(120s)
+  expect_model_outcomes(with_removal_budgets(long_scenario(seed), 12, seed))
+}
+
 test "a hunk can be applied with more errors than a word has bits" {
   errors = each(62, 63, 64, 127)
   var rng = random.new(1)
@@ -250,12 +278,14 @@ test "a hunk only gives way to one that collides with it and has no more errors"
 }
 
 test "leaving out the rejected hunks makes no difference" (seed: u64) {
-  Scenario { target, hunks, distance } = drifted_scenario(seed)
-  patched = fuzzypatch.apply(target, hunks, distance, model.fits)
-  applied = patched.order.sorted()
-  again = fuzzypatch.apply(target, applied.map(i => hunks[i]), distance, model.fits)
-  expect again.items == patched.items
-  expect again.outcomes == applied.map(i => patched.outcomes[i])
+  for scenario in [drifted_scenario(seed), with_removal_budgets(crowded_scenario(seed), 3, seed)] {
+    Scenario { target, hunks, distance } = scenario
+    patched = fuzzypatch.apply(target, hunks, distance, model.fits)
+    applied = patched.order.sorted()
+    again = fuzzypatch.apply(target, applied.map(i => hunks[i]), distance, model.fits)
+    expect again.items == patched.items
+    expect again.outcomes == applied.map(i => patched.outcomes[i])
+  }
 }
 
 test "it makes no difference how hunks that edit different stretches are listed" (seed: u64) {
