@@ -75,7 +75,6 @@ pub fn is_within<T>(piece: [T], text: [T], limit: Size, equal: pure fn(T, T) -> 
 
   var band = Band.new(0, limit)
   band.cross(text, piece, equal)
-  prove band.reaches(text.size, Alignment { errors: 0, start: 0, end: 0 }, piece, text, equal)
   band.cells.get(text.size - band.first) is some(some(path)) and path.errors <= limit
 }
 

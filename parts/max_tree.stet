@@ -32,7 +32,6 @@ pub fn MaxTree.raise(edit self, index: Size, number: Size) {
   var low: Size = 0, high: Size = @peaks.size
   while low < high {
     invariant is_searched(low, high, @peaks.size) and low <= index <= high
-    invariant @peaks.size == @numbers.size
     invariant every i, peak in @peaks {
       was = (old @peaks)[i]
       peak
@@ -63,6 +62,8 @@ pub fn MaxTree.first_above(self, limit: Size) -> Size? {
   var low: Size = 0, high: Size = @peaks.size
   while low < high {
     invariant is_searched(low, high, @peaks.size)
+
+    // The first number that's above the limit is in low..=high.
     invariant every i in 0..low { @numbers[i] <= limit }
     invariant high == @peaks.size or any i in low..=high { @numbers[i] > limit }
 

@@ -110,25 +110,7 @@ proof fn first_is_the_blocker<T>(
 
   :applied(place) = outcomes[index] else return
   :applied(kept) = outcomes[order[first]] else return
-  prove turns.has(first)
   prove is_in_the_way(kept, order[first], place, index, hunks)
-  prove every rank in turns {
-    if rank != first
-        and outcomes[order[rank]] is :applied(rival)
-        and is_in_the_way(rival, order[rank], place, index, hunks) {
-      comes_first(kept, order[first], rival, order[rank], hunks)
-    }
-  }
-
-  prove every rank, i in order {
-    if rank != first
-        and outcomes[i] is :applied(rival)
-        and is_in_the_way(rival, i, place, index, hunks) {
-      comes_first(kept, order[first], rival, i, hunks)
-    }
-  } by {
-    prove turns.has(rank)
-  }
 }
 
 // A hunk is in nobody's way until it has had its turn, so rejecting it undoes no earlier rejection.
@@ -163,25 +145,6 @@ proof fn rejections_stand<T>(
 
   claim every i, outcome in after {
     outcome == found[i] or has_lost_its_place(i, hunks, found, after)
-  }
-
-  prove every rank in turns {
-    if before[order[rank]] != found[order[rank]]
-        and before[order[rank]] is :rejected(:overlaps(named)) {
-      named != index
-    }
-  }
-
-  prove every rank, i in order {
-    if before[i] != found[i] and before[i] is :rejected(:overlaps(named)) { named != index }
-  } by {
-    prove turns.has(rank)
-  }
-
-  prove every i, outcome in before {
-    if outcome != found[i] and outcome is :rejected(:overlaps(named)) { named != index }
-  } by {
-    prove order.has(i)
   }
 }
 
