@@ -13,6 +13,9 @@ None.
 7. A hunk is only rejected as an overlap by an applied hunk that collides with it and has no more errors.
 8. A patch of 100,000 hunks takes about as long as placing and sorting its hunks does, whatever their errors and however they're listed.
 9. No applied hunk is over its removal budget, so with 0 it removes just the elements that it names. Every conflict is over it.
+10. If I make a patch from two versions and apply it to the old one, at any distance, every hunk is applied with no offset and no errors, and I get the new version, so long as each element equals itself. Kept elements outside the hunks stay as the old version had them.
+11. Before edits are joined, no way changes fewer units, and no edit splits a word.
+12. At worst, finding the edits takes time in proportion to the versions' length times the number of elements changed, and memory in proportion to their length alone.
 
 ## Other rules
 - One hunk's offset doesn't move the search for the next, as it does in GNU patch. So one stray hunk can't drag others after it.
@@ -24,3 +27,8 @@ None.
 - A hunk whose elements have already been removed is still applied if that's within its budget and any removal budget, and its insertion is made.
 - A hunk that has already been applied isn't recognized. Inserting "oat " in "buy oat milk" again gives "buy oat oat milk", if that's within its budget.
 - There's no limit on the work that a patch may take.
+- An edit that only inserts or only removes goes as late as it can, even if it then meets the next edit and becomes one with it.
+- A gap is counted in elements, also when the units are words.
+- A separator and a word of one element are equal units if my equality says so.
+- In looking for a rival, my equality is given the hunk's element first, as it is when the patch is applied. A rival may overlap the hunk.
+- A hunk with no context and no removal matches everywhere, so it has a rival unless the distance is 0 or the old version is empty.
