@@ -1,7 +1,22 @@
 // Finds a way to turn one version into the other that changes the fewest units.
 
 import ./frontier { View }
+import ./script { Edit }
 import ./units { Versions }
+
+// Returns the edits in order. They may touch each other.
+pub fn find_edits<T>(versions: Versions<T>, equal: pure fn(T, T) -> Bool) -> List<Edit> {
+  whole = Edit {
+    old_start: 0,
+    old_end: versions.original.count(),
+    new_start: 0,
+    new_end: versions.revised.count(),
+  }
+
+  var edits = List<Edit>()
+  refine(whole, count_kept(versions, equal), edit edits, versions, equal)
+  edits
+}
 
 // Returns the most units that any way keeps. The table grows until its corner reaches the end of
 // both versions, and only its last row and its last column are stored.
@@ -28,4 +43,62 @@ fn count_kept<T>(versions: Versions<T>, equal: pure fn(T, T) -> Bool) -> Size {
   }
 
   limit
+}
+
+// Adds edits that do the region's job, but keep `kept` of its units. As in Hirschberg's algorithm,
+// it finds the middle change and then does each side, so no table is stored. Each level halves the
+// removals or the insertions, so the recursion is shallow.
+fn refine<T>(
+  region: Edit,
+  kept: Size,
+  edit edits: List<Edit>,
+  versions: Versions<T>,
+  equal: pure fn(T, T) -> Bool,
+) {
+  if region.removed() == kept and region.inserted() == kept { return }
+  if kept == 0 {
+    edits.push(region)
+    return
+  }
+
+  (middle, kept_before) = middle_change(region, kept, versions, equal)
+  before = Edit { ..region, old_end: middle.old_start, new_end: middle.new_start }
+  after = Edit { ..region, old_start: middle.old_end, new_start: middle.new_end }
+  refine(before, kept_before, edit edits, versions, equal)
+  edits.push(middle)
+  refine(after, kept - kept_before, edit edits, versions, equal)
+}
+
+// Returns the middle one of the region's removals, or of its insertions if there are more of those,
+// and how many units are kept before it.
+fn middle_change<T>(
+  region: Edit,
+  kept: Size,
+  versions: Versions<T>,
+  equal: pure fn(T, T) -> Bool,
+) -> (Edit, Size) {
+  is_swapped = region.inserted() > region.removed()
+  forward = View { x: region.old_start, y: region.new_start, is_backward: false, is_swapped }
+  backward = View { x: region.old_end, y: region.new_end, is_backward: true, is_swapped }
+
+  changes = max(region.removed(), region.inserted()) - kept
+  others = min(region.removed(), region.inserted()) - kept
+  half = changes / 2
+  before = forward.row(half, others, kept, versions, equal)
+  after = backward.row(changes - 1 - half, others, kept, versions, equal)
+
+  // On a tie the change goes early. Then the pieces of a pasted passage run into each other when
+  // they're moved later, and don't stay scattered among units that happen to match.
+  for column in 0..others + 1 {
+    kept_before = kept - after[others - column]
+    if kept_before > before[column] { continue }
+
+    (removed, inserted) = if is_swapped { (column, half) } else { (half, column) }
+    old_start = region.old_start + removed + kept_before
+    new_start = region.new_start + inserted + kept_before
+    (old_end, new_end) = (old_start + Int(not is_swapped), new_start + Int(is_swapped))
+    return (Edit { old_start, old_end, new_start, new_end }, kept_before)
+  }
+
+  panic("the region has a way to keep that many units")
 }
