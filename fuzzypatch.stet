@@ -1,9 +1,12 @@
-// Applies edits to a sequence that has drifted since they were made.
+// Makes a patch from two versions of a sequence, and applies it to one that has drifted since.
 
 pub module
 
-part parts/definitions, parts/edits, parts/proofs
+part parts/definitions, parts/edits, parts/making, parts/proofs
 
+import ./comparing/fewest
+import ./comparing/script { Edit }
+import ./comparing/units { Versions }
 import ./matching/alignment { Alignment, Pieces }
 import ./matching/bitap
 import ./matching/distance {
@@ -57,6 +60,30 @@ pub fn Hunk.from_edit<T: Copy>(
     removal_budget,
   }
 }
+
+// Returns the hunks that turn the original into the revision, in order of position.
+//
+// They remove and insert the fewest units. Each separator is a unit, and so is each run of other
+// elements, so without `is_separator` each element is one. `equal` is given an element of the
+// original first, and needn't be symmetric or transitive.
+//
+// Each hunk has `context` elements on each side, or as many as the original has. It gets `budget`,
+// but no more than half the length of its context and removal together.
+pub fn make_patch<T: Copy>(
+  original: [T],
+  revised: [T],
+  equal: pure fn(T, T) -> Bool,
+  context: Size,
+  budget: Size,
+  removal_budget: Size? = none,
+  is_separator: pure fn(T) -> Bool = stands_alone,
+) -> List<Hunk<T>> {
+  edits = find_edits(Versions.new(original, revised, is_separator), equal)
+  edits.map(change => hunk_for(change, original, revised, context, budget, removal_budget))
+}
+
+// If the caller has no test for separators, every element is one.
+pub fn stands_alone<T>(_element: T) -> Bool { true }
 
 // What became of a hunk.
 pub type Outcome = applied(Placement) | rejected(Rejection)

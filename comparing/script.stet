@@ -53,3 +53,13 @@ fn Edit.slid<T>(self, until: Size, versions: Versions<T>, equal: pure fn(T, T) -
     new_end: @new_end + steps,
   }
 }
+
+// The same edit, counted in elements and not in units.
+pub fn Edit.in_elements<T>(self, versions: Versions<T>) -> Edit {
+  Edit {
+    old_start: versions.original.start(@old_start),
+    old_end: versions.original.start(@old_end),
+    new_start: versions.revised.start(@new_start),
+    new_end: versions.revised.start(@new_end),
+  }
+}

@@ -1,0 +1,89 @@
+// Makes patches from pairs of versions, as a user of the package would.
+import fuzzypatch { Hunk, Patched, Placement }
+
+// A hunk's position, before, remove, insert and after.
+type Written = (Int, Text, Text, Text, Text)
+
+fn written(hunks: [Hunk<u8>]) -> List<Written> {
+  hunks.map(
+    hunk => (
+      hunk.position,
+      hunk.before.utf8_lossy(),
+      hunk.remove.utf8_lossy(),
+      hunk.insert.utf8_lossy(),
+      hunk.after.utf8_lossy(),
+    )
+  )
+}
+
+fn same(a: u8, b: u8) -> Bool { a == b }
+
+fn by_letters(original: Str, revised: Str, removal_budget: Size? = none) -> List<Hunk<u8>> {
+  fuzzypatch.make_patch(original.bytes, revised.bytes, same, 4, 2, removal_budget)
+}
+
+fn by_words(original: Str, revised: Str, removal_budget: Size? = none) -> List<Hunk<u8>> {
+  fuzzypatch.make_patch(original.bytes, revised.bytes, same, 4, 2, removal_budget, b => b == ' ')
+}
+
+fn patch(target: Str, hunks: [Hunk<u8>]) -> Patched<u8> {
+  fuzzypatch.apply(target.bytes, hunks, 50, same)
+}
+
+test "each edit is a hunk, with its context from the old version" {
+  expect written(by_letters("the cat sat", "the dog sat down"))
+    == [(4, "the ", "cat", "dog", " sat"), (11, " sat", "", " down", "")]
+}
+
+test "equal versions give no hunks, and either version may be empty" {
+  expect by_letters("hi", "hi") == [] and by_letters("", "") == []
+  expect by_letters("", "hi") == [Hunk { position: 0, insert: copy "hi".bytes, budget: 0 }]
+  expect by_letters("hi", "") == [Hunk { position: 0, remove: copy "hi".bytes, budget: 1 }]
+}
+
+test "an edit that only inserts or only removes goes as late as it can" {
+  expect written(by_letters("buy milk", "buy oat milk")) == [(4, "buy ", "", "oat ", "milk")]
+  expect written(by_words("buy milk", "buy oat milk")) == [(4, "buy ", "", "oat ", "milk")]
+  expect written(by_letters("GCACACAT", "GCACAT")) == [(5, "CACA", "CA", "", "T")]
+}
+
+test "with separators a whole word is replaced, so someone else's change to it is a conflict" {
+  expect written(by_letters("pay 100 now", "pay 200 now", 0)) == [(4, "pay ", "1", "2", "00 n")]
+
+  hunks = by_words("pay 100 now", "pay 200 now", 0)
+  expect written(hunks) == [(4, "pay ", "100", "200", " now")]
+  expect patch("pay 150 now", hunks).outcomes
+    == [:rejected(:conflict(Placement { offset: 0, errors: 1, start: 4, end: 7 }))]
+}
+
+test "words that are run together are one edit" {
+  expect written(by_words("a red cat", "a redcat", 0)) == [(2, "a ", "red cat", "redcat", "")]
+}
+
+test "a short hunk gets a smaller budget, so it doesn't match just anywhere" {
+  hunks = by_letters("Hi", "Hi!")
+  expect written(hunks) == [(2, "Hi", "", "!", "")] and hunks[0].budget == 1
+  expect patch("Yo", hunks).outcomes == [:rejected(:no_match)]
+}
+
+test "kept elements stay as the old version had them" {
+  hunks = fuzzypatch.make_patch(
+    "Red cat".bytes,
+    "red cab".bytes,
+    (a, b) => a.lower_ascii() == b.lower_ascii(),
+    4,
+    2,
+  )
+
+  expect written(hunks) == [(6, "d ca", "t", "b", "")]
+  expect patch("Red cat", hunks).items.utf8_lossy() == "Red cab"
+}
+
+test "elements may own memory or borrow it" {
+  (original, revised) = ("one\ntwo\nthree".lines(), "one\n2\nthree\nfour".lines())
+  borrowed = fuzzypatch.make_patch(original, revised, (a, b) => a == b, 1, 0)
+  expect fuzzypatch.apply(original, borrowed, 0, (a, b) => a == b).items == revised
+
+  owned = fuzzypatch.make_patch<Text>(["a", "b"], ["b"], (a, b) => a == b, 1, 0)
+  expect owned == [Hunk<Text> { position: 0, remove: ["a"], after: ["b"], budget: 0 }]
+}

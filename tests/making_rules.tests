@@ -1,0 +1,100 @@
+// Checks the rules for making a patch on random pairs of versions.
+import fuzzypatch { Hunk, Placement }
+import random
+import ./diff_model { Separators }
+import ./model { Letter }
+
+const pairs_for_each_seed = 10
+
+// Where each hunk's insertion starts in the revision.
+fn new_starts(hunks: [Hunk<Letter>]) -> List<Int> {
+  List.filled_by(hunks.size, i => {
+    hunks[i].position + hunks[..i].sum(hunk => hunk.insert.size - hunk.remove.size)
+  })
+}
+
+fn unit_bounds(letters: [Letter], separators: Separators) -> List<Int> {
+  units = diff_model.units(letters, separators)
+  List.filled_by(units.size + 1, count => units[..count].sum(unit => unit.size))
+}
+
+test "a patch turns the old version into the new" (seed: u64, separators: Separators) {
+  var rng = random.new(seed)
+  for _ in 0..pairs_for_each_seed {
+    (original, revised) = diff_model.random_versions(edit rng)
+    hunks = fuzzypatch.make_patch(
+      original,
+      revised,
+      model.fits,
+      rng.below(6),
+      rng.below(6),
+      is_separator: letter => separators.has(letter),
+    )
+
+    // A kept wildcard stays, but it's equal to what the revision has there.
+    patched = fuzzypatch.apply(original, hunks, rng.below(50), model.fits)
+    expect diff_model.are_equal(patched.items, revised)
+    expect original.has(:wild) or patched.items == revised
+    for i, start in new_starts(hunks) {
+      hunk = hunks[i]
+      end = hunk.position + hunk.remove.size
+      expect patched.outcomes[i]
+        == :applied(Placement { offset: 0, errors: 0, start: hunk.position, end })
+      expect hunk.insert == revised[start..start + hunk.insert.size]
+    }
+  }
+}
+
+test "edits are of whole units, the fewest, apart and late" (seed: u64, separators: Separators) {
+  var rng = random.new(seed)
+  for _ in 0..pairs_for_each_seed {
+    (original, revised) = diff_model.random_versions(edit rng)
+    hunks = fuzzypatch.make_patch(
+      original,
+      revised,
+      model.fits,
+      0,
+      0,
+      none,
+      letter => separators.has(letter),
+    )
+    expect hunks.sum(hunk => {
+      diff_model.units(hunk.remove, separators).size
+        + diff_model.units(hunk.insert, separators).size
+    }) == diff_model.fewest_changes(original, revised, separators)
+
+    for i, start in new_starts(hunks) {
+      hunk = hunks[i]
+      end = hunk.position + hunk.remove.size
+      expect hunk.remove.size + hunk.insert.size > 0
+      expect i + 1 == hunks.size or end < hunks[i + 1].position
+      expect [hunk.position, end].all(at => unit_bounds(original, separators).has(at))
+      expect [start, start + hunk.insert.size].all(at => unit_bounds(revised, separators).has(at))
+
+      if (hunk.remove.is_empty() or hunk.insert.is_empty()) and end < original.size {
+        expect not diff_model.are_equal(
+          diff_model.units(original[hunk.position..], separators)[0],
+          diff_model.units(revised[start..], separators)[0],
+        )
+      }
+    }
+  }
+}
+
+test "each hunk has the context and the budgets that were asked for" (
+  seed: u64,
+  removal_budget: Size?,
+) {
+  var rng = random.new(seed)
+  (original, revised) = diff_model.random_versions(edit rng)
+  (context, budget) = (rng.below(8), rng.below(8))
+  for hunk in fuzzypatch.make_patch(
+    original, revised, model.fits, context, budget, removal_budget,
+  ) {
+    end = hunk.position + hunk.remove.size
+    (first, last) = (max(hunk.position - context, 0), min(end + context, original.size))
+    expect hunk.before == original[first..hunk.position] and hunk.after == original[end..last]
+    expect hunk.remove == original[hunk.position..end]
+    expect hunk.budget == min(budget, (last - first) / 2) and hunk.removal_budget == removal_budget
+  }
+}
