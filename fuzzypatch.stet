@@ -65,7 +65,8 @@ pub fn Hunk.from_edit<T: Copy>(
 //
 // They remove and insert the fewest units. Each separator is a unit, and so is each run of other
 // elements, so without `is_separator` each element is one. `equal` is given an element of the
-// original first, and needn't be symmetric or transitive.
+// original first, and needn't be symmetric or transitive. Edits with at most `gap` kept elements
+// between them become one hunk.
 //
 // Each hunk has `context` elements on each side, or as many as the original has. It gets `budget`,
 // but no more than half the length of its context and removal together.
@@ -77,8 +78,9 @@ pub fn make_patch<T: Copy>(
   budget: Size,
   removal_budget: Size? = none,
   is_separator: pure fn(T) -> Bool = stands_alone,
+  gap: Size = 0,
 ) -> List<Hunk<T>> {
-  edits = find_edits(Versions.new(original, revised, is_separator), equal)
+  edits = script.joined(find_edits(Versions.new(original, revised, is_separator), equal), gap)
   edits.map(change => hunk_for(change, original, revised, context, budget, removal_budget))
 }
 

@@ -63,3 +63,17 @@ pub fn Edit.in_elements<T>(self, versions: Versions<T>) -> Edit {
     new_end: versions.revised.start(@new_end),
   }
 }
+
+// Makes one edit of any that have at most `gap` kept between them.
+pub fn joined(edits: [Edit], gap: Size) -> List<Edit> {
+  var wider = List<Edit>()
+  for next in edits {
+    if edit wider.last() is some(last) and next.old_start - last.old_end <= gap {
+      last = last.joined_to(next)
+    } else {
+      wider.push(next)
+    }
+  }
+
+  wider
+}

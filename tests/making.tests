@@ -87,3 +87,34 @@ test "elements may own memory or borrow it" {
   owned = fuzzypatch.make_patch<Text>(["a", "b"], ["b"], (a, b) => a == b, 1, 0)
   expect owned == [Hunk<Text> { position: 0, remove: ["a"], after: ["b"], budget: 0 }]
 }
+
+fn with_gap(gap: Size) -> List<Written> {
+  written(fuzzypatch.make_patch("abcdefghij".bytes, "aXcdYfghZj".bytes, same, 4, 2, gap: gap))
+}
+
+test "edits with at most the gap between them are one hunk" {
+  expect with_gap(each(0, 1))
+    == [(1, "a", "b", "X", "cdef"), (4, "abcd", "e", "Y", "fghi"), (8, "efgh", "i", "Z", "j")]
+  expect with_gap(2) == [(1, "a", "bcde", "XcdY", "fghi"), (8, "efgh", "i", "Z", "j")]
+  expect with_gap(3) == [(1, "a", "bcdefghi", "XcdYfghZ", "j")]
+}
+
+test "a gap counts elements and not words, and they're inserted as the new version has them" {
+  gap = each(4, 5)
+  hunks = fuzzypatch.make_patch(
+    "a RED cat".bytes,
+    "my red dog".bytes,
+    (a, b) => a.lower_ascii() == b.lower_ascii(),
+    0,
+    0,
+    is_separator: b => b == ' ',
+    gap: gap,
+  )
+
+  expect written(hunks)
+    == if gap == 5 {
+      [(0, "", "a RED cat", "my red dog", "")]
+    } else {
+      [(0, "", "a", "my", ""), (6, "", "cat", "dog", "")]
+    }
+}

@@ -29,6 +29,7 @@ test "a patch turns the old version into the new" (seed: u64, separators: Separa
       rng.below(6),
       rng.below(6),
       is_separator: letter => separators.has(letter),
+      gap: rng.below(4),
     )
 
     // A kept wildcard stays, but it's equal to what the revision has there.
@@ -97,4 +98,40 @@ test "each hunk has the context and the budgets that were asked for" (
     expect hunk.remove == original[hunk.position..end]
     expect hunk.budget == min(budget, (last - first) / 2) and hunk.removal_budget == removal_budget
   }
+}
+
+test "a gap joins just the edits that are that close" (seed: u64, separators: Separators) {
+  var rng = random.new(seed), expected = List<(Int, Int)>()
+  (original, revised) = diff_model.random_versions(edit rng)
+  gap = rng.below(6)
+  apart = fuzzypatch.make_patch(
+    original,
+    revised,
+    model.fits,
+    0,
+    0,
+    none,
+    letter => separators.has(letter),
+  )
+  for hunk in apart {
+    var start = hunk.position
+    if expected.last() is some((first, end)) and start - end <= gap {
+      start = first
+      expected.pop()
+    }
+
+    expected.push((start, hunk.position + hunk.remove.size))
+  }
+
+  joined = fuzzypatch.make_patch(
+    original,
+    revised,
+    model.fits,
+    0,
+    0,
+    none,
+    letter => separators.has(letter),
+    gap,
+  )
+  expect joined.map(hunk => (Int(hunk.position), hunk.position + hunk.remove.size)) == expected
 }
