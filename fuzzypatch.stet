@@ -5,6 +5,7 @@ pub module
 part parts/definitions, parts/edits, parts/making, parts/proofs
 
 import ./comparing/fewest
+import ./comparing/rivals
 import ./comparing/script { Edit }
 import ./comparing/units { Versions }
 import ./matching/alignment { Alignment, Pieces }
@@ -61,6 +62,13 @@ pub fn Hunk.from_edit<T: Copy>(
   }
 }
 
+// Lets a hunk take more context, until it has no rival. That's another exact match of its context
+// and removal in the original, which starts within twice the distance of its own.
+pub data Growth {
+  largest_context: Size,
+  distance: Size,  // The search distance that the patch will be applied with.
+}
+
 // Returns the hunks that turn the original into the revision, in order of position.
 //
 // They remove and insert the fewest units. Each separator is a unit, and so is each run of other
@@ -68,8 +76,8 @@ pub fn Hunk.from_edit<T: Copy>(
 // original first, and needn't be symmetric or transitive. Edits with at most `gap` kept elements
 // between them become one hunk.
 //
-// Each hunk has `context` elements on each side, or as many as the original has. It gets `budget`,
-// but no more than half the length of its context and removal together.
+// Each hunk has `context` elements on each side, or as many as the original has, and `growth` may
+// add more. It gets `budget`, but no more than half the length of its context and removal together.
 pub fn make_patch<T: Copy>(
   original: [T],
   revised: [T],
@@ -79,9 +87,13 @@ pub fn make_patch<T: Copy>(
   removal_budget: Size? = none,
   is_separator: pure fn(T) -> Bool = stands_alone,
   gap: Size = 0,
+  growth: Growth? = none,
 ) -> List<Hunk<T>> {
   edits = script.joined(find_edits(Versions.new(original, revised, is_separator), equal), gap)
-  edits.map(change => hunk_for(change, original, revised, context, budget, removal_budget))
+  edits.map(change => {
+    size = context_for(change, original, context, growth, equal)
+    hunk_for(change, original, revised, size, budget, removal_budget)
+  })
 }
 
 // If the caller has no test for separators, every element is one.

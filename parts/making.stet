@@ -8,6 +8,28 @@ fn find_edits<T>(versions: Versions<T>, equal: pure fn(T, T) -> Bool) -> List<Ed
   edits.map(change => change.in_elements(versions))
 }
 
+fn context_for<T>(
+  change: Edit,
+  original: [T],
+  context: Size,
+  growth: Growth?,
+  equal: pure fn(T, T) -> Bool,
+) -> Size {
+  Growth { largest_context, distance } = growth else return context
+  if largest_context <= context { return context }
+
+  // The right place may drift by the distance one way, while the search goes as far the other.
+  rivals.context_size(
+    original,
+    change.old_start,
+    change.old_end,
+    context,
+    largest_context,
+    2 * distance,
+    equal,
+  )
+}
+
 fn hunk_for<T: Copy>(
   change: Edit,
   original: [T],

@@ -57,3 +57,27 @@ pub fn fewest_changes(original: [Letter], revised: [Letter], separators: Separat
 
   row[new_units.size]
 }
+
+// Tries each context size in turn, at every start in the original.
+pub fn grown_context(
+  original: [Letter],
+  start: Size,
+  end: Size,
+  context: Size,
+  largest: Size,
+  distance: Size,
+) -> Size {
+  for size in context..max(largest, context) {
+    own = max(start - size, 0)
+    pattern = original[own..min(end + size, original.size)]
+    has_rival = List.filled_by(original.size - pattern.size + 1, at => at).any(at => {
+      at != own
+        and (at - own).abs() <= 2 * distance
+        and are_equal(pattern, original[at..at + pattern.size])
+    })
+
+    if not has_rival { return size }
+  }
+
+  max(largest, context)
+}

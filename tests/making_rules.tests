@@ -1,5 +1,5 @@
 // Checks the rules for making a patch on random pairs of versions.
-import fuzzypatch { Hunk, Placement }
+import fuzzypatch { Growth, Hunk, Placement }
 import random
 import ./diff_model { Separators }
 import ./model { Letter }
@@ -30,6 +30,7 @@ test "a patch turns the old version into the new" (seed: u64, separators: Separa
       rng.below(6),
       is_separator: letter => separators.has(letter),
       gap: rng.below(4),
+      growth: Growth { largest_context: rng.below(12), distance: rng.below(12) },
     )
 
     // A kept wildcard stays, but it's equal to what the revision has there.
@@ -134,4 +135,41 @@ test "a gap joins just the edits that are that close" (seed: u64, separators: Se
     gap,
   )
   expect joined.map(hunk => (Int(hunk.position), hunk.position + hunk.remove.size)) == expected
+}
+
+test "each hunk takes the smallest context that has no rival" (seed: u64) {
+  var rng = random.new(seed)
+  for _ in 0..pairs_for_each_seed {
+    (original, revised) = diff_model.random_versions(edit rng)
+    (context, largest_context, distance) = (rng.below(3), rng.below(20), rng.below(12))
+    growth = Growth { largest_context, distance }
+    hunks = fuzzypatch.make_patch(
+      original,
+      revised,
+      model.fits,
+      context,
+      99,
+      gap: rng.below(3),
+      growth: growth,
+    )
+    for hunk in hunks {
+      end = hunk.position + hunk.remove.size
+      size =
+        diff_model.grown_context(original, hunk.position, end, context, largest_context, distance)
+      budget = (hunk.before.size + hunk.remove.size + hunk.after.size) / 2
+      expect hunk == Hunk.from_edit(original, hunk.position, end, hunk.insert, size, budget)
+    }
+  }
+}
+
+// This is what growing is for, whatever counts as a rival.
+test "with room to grow, no hunk goes astray when the whole sequence has moved" (seed: u64) {
+  var rng = random.new(seed)
+  original = model.random_letters(edit rng, 1 + rng.below(60))
+  revised = model.drifted(edit rng, original, rng.below(6))
+  growth = Growth { largest_context: original.size, distance: rng.below(20) }
+  hunks = fuzzypatch.make_patch(original, revised, (a, b) => a == b, 1, 2, growth: growth)
+  added = List.filled(rng.below(growth.distance + 1), Letter.wild)
+  expect fuzzypatch.apply(added + original, hunks, growth.distance, (a, b) => a == b).items
+    == added + revised
 }
