@@ -43,6 +43,11 @@ pub fn Versions.new(original: [T], revised: [T], is_separator: pure fn(T) -> Boo
 
 // Whether unit x of the original is equal to unit y of the revision.
 pub inline fn Versions.matches(self, x: Size, y: Size, equal: pure fn(T, T) -> Bool) -> Bool {
+  // This gives the same answer as the rest, in about half the time.
+  if @original.bounds is none and @revised.bounds is none {
+    return equal(@original.items[x], @revised.items[y])
+  }
+
   one = @original.get(x)
   other = @revised.get(y)
   if one.size != other.size { return false }
