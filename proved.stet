@@ -1,5 +1,5 @@
 // This file is only here for the proofs, and the package's users can't import it.
-import ./fuzzypatch { Hunk, Patched }
+import ./fuzzypatch { Growth, Hunk, Patched }
 
 // A function that takes a closure is proved for the closures that it's given. This one is given any
 // relation at all, so no proof can lean on what real equality is like.
@@ -39,4 +39,29 @@ pub fn edit_by_patching(
 
   hunk = Hunk.from_edit(original, start, end, insert, context, budget, removal_budget)
   fuzzypatch.apply(original, [hunk], distance, (a, b) => a == b).items
+}
+
+// The same for making a patch, which is also given any set of separators.
+pub fn make_with_any_relation(
+  original: [Int],
+  revised: [Int],
+  relation: Set<(Int, Int)>,
+  context: Size,
+  budget: Size,
+  removal_budget: Size?,
+  separators: Set<Int>,
+  gap: Size,
+  growth: Growth?,
+) -> List<Hunk<Int>> {
+  fuzzypatch.make_patch(
+    original,
+    revised,
+    (a, b) => relation.has((a, b)),
+    context,
+    budget,
+    removal_budget,
+    element => separators.has(element),
+    gap,
+    growth,
+  )
 }

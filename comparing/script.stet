@@ -1,5 +1,6 @@
 // An edit script is a list of edits in order, which turns one version into the other.
 
+import ./common { most_kept }
 import ./units { Versions }
 
 // Replaces old_start..old_end of the original with new_start..new_end of the revision. These count
@@ -21,8 +22,25 @@ pub fn moved_late<T>(
   versions: Versions<T>,
   equal: pure fn(T, T) -> Bool,
 ) -> List<Edit> {
+  proved require is_script(edits, versions, equal)
+  claim never panics
+  claim terminates
+  claim is_script(result, versions, equal) and changed(result) == changed(edits)
+  claim are_further_apart_than(result, 0)
+  claim every change in result { change.is_late(versions, equal) }
+
   var moved = List<Edit>()
   for i, next in edits {
+    spec x = old_pause(edits, i, versions.original.count())
+    spec y = new_pause(edits, i, versions.revised.count())
+
+    invariant is_script_until(moved, x, y, versions, equal)
+      and changed(moved) == changed(edits[..i])
+    invariant are_further_apart_than(moved, 0)
+    invariant every change in moved {
+      change.is_late(versions, equal) or (i < edits.size and change.old_end == x)
+    }
+
     var change = next
     if moved.last() is some(last) and last.old_end == next.old_start {
       change = last.joined_to(next)
@@ -38,11 +56,35 @@ pub fn moved_late<T>(
 
 // An edit can go one later by keeping its first unit, in place of the one that follows it.
 fn Edit.slid<T>(self, until: Size, versions: Versions<T>, equal: pure fn(T, T) -> Bool) -> Edit {
+  spec new_until = until - @old_end + @new_end
+  proved require @is_inside(until, new_until)
+    and until <= versions.original.count()
+    and new_until <= versions.revised.count()
+  proved require is_kept(@old_end, @new_end, until, new_until, versions, equal)
+  claim never panics
+  claim terminates
+  claim result.removed() == @removed()
+    and result.inserted() == @inserted()
+    and result.old_end <= until
+  claim is_kept(@old_start, @new_start, result.old_start, result.new_start, versions, equal)
+  claim is_kept(result.old_end, result.new_end, until, new_until, versions, equal)
+  claim result.is_late(versions, equal) or result.old_end == until
+
   if @removed() > 0 and @inserted() > 0 { return self }
 
   var steps: Size = 0
   while @old_end + steps < until
       and versions.matches(@old_start + steps, @new_start + steps, equal) {
+    invariant @old_end + steps <= until
+    invariant is_kept(
+      @old_start,
+      @new_start,
+      @old_start + steps,
+      @new_start + steps,
+      versions,
+      equal,
+    )
+
     steps += 1
   }
 
@@ -76,4 +118,93 @@ pub fn joined(edits: [Edit], gap: Size) -> List<Edit> {
   }
 
   wider
+}
+
+// The claims are written in terms of these definitions, which are never compiled.
+
+pub spec fn Edit.is_inside(self, old_size: Int, new_size: Int) -> Bool {
+  @old_start <= @old_end <= old_size and @new_start <= @new_end <= new_size
+}
+
+// Where the kept stretch that's in front of edit `index` starts, in each version.
+pub spec fn old_resume(edits: [Edit], index: Int) -> Int {
+  if edits.get(index - 1) is some(previous) { previous.old_end } else { 0 }
+}
+
+pub spec fn new_resume(edits: [Edit], index: Int) -> Int {
+  if edits.get(index - 1) is some(previous) { previous.new_end } else { 0 }
+}
+
+// Where that stretch ends, in a version of this size.
+pub spec fn old_pause(edits: [Edit], index: Int, size: Int) -> Int {
+  if edits.get(index) is some(next) { next.old_start } else { size }
+}
+
+pub spec fn new_pause(edits: [Edit], index: Int, size: Int) -> Int {
+  if edits.get(index) is some(next) { next.new_start } else { size }
+}
+
+// Units x0..x1 of the original are equal to y0..y1 of the revision, one by one.
+pub spec fn is_kept<T>(
+  x0: Int,
+  y0: Int,
+  x1: Int,
+  y1: Int,
+  versions: Versions<T>,
+  equal: pure fn(T, T) -> Bool,
+) -> Bool {
+  x0 <= x1
+    and x1 - x0 == y1 - y0
+    and every x in x0..x1 { versions.are_equal(x, x - x0 + y0, equal) }
+}
+
+// The edits turn the first x units of the original into the first y of the revision.
+pub spec fn is_script_until<T>(
+  edits: [Edit],
+  x: Int,
+  y: Int,
+  versions: Versions<T>,
+  equal: pure fn(T, T) -> Bool,
+) -> Bool {
+  (every i, change in edits {
+    change.is_inside(x, y)
+      and change.removed() + change.inserted() > 0
+      and is_kept(
+        old_resume(edits, i),
+        new_resume(edits, i),
+        change.old_start,
+        change.new_start,
+        versions,
+        equal,
+      )
+  })
+    and is_kept(old_resume(edits, edits.size), new_resume(edits, edits.size), x, y, versions, equal)
+}
+
+pub spec fn is_script<T>(
+  edits: [Edit],
+  versions: Versions<T>,
+  equal: pure fn(T, T) -> Bool,
+) -> Bool {
+  is_script_until(edits, versions.original.count(), versions.revised.count(), versions, equal)
+}
+
+// How many units the edits remove and insert, in all.
+pub spec fn changed(edits: [Edit]) -> Int { edits.sum(change => change.size()) }
+
+spec fn Edit.size(self) -> Int { @old_end - @old_start + @new_end - @new_start }
+
+pub spec fn fewest_changes<T>(versions: Versions<T>, equal: pure fn(T, T) -> Bool) -> Int {
+  (old_count, new_count) = (versions.original.count(), versions.revised.count())
+  old_count + new_count - 2 * most_kept(0, 0, old_count, new_count, versions, equal)
+}
+
+pub spec fn are_further_apart_than(edits: [Edit], gap: Int) -> Bool {
+  every i in 1..edits.size { edits[i].old_start - edits[i - 1].old_end > gap }
+}
+
+// If the edit only inserts or only removes, it can't go any later, since the units that would then
+// be kept in front of it aren't equal.
+pub spec fn Edit.is_late<T>(self, versions: Versions<T>, equal: pure fn(T, T) -> Bool) -> Bool {
+  (@removed() > 0 and @inserted() > 0) or not versions.are_equal(@old_start, @new_start, equal)
 }
