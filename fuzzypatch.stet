@@ -89,7 +89,7 @@ pub fn make_patch<T: Copy>(
   gap: Size = 0,
   growth: Growth? = none,
 ) -> List<Hunk<T>> {
-  edits = script.joined(find_edits(Versions.new(original, revised, is_separator), equal), gap)
+  edits = edits_for_hunks(Versions.new(original, revised, is_separator), gap, equal)
   edits.map(change => {
     size = context_for(change, original, context, growth, equal)
     hunk_for(change, original, revised, size, budget, removal_budget)

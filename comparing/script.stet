@@ -1,7 +1,9 @@
 // An edit script is a list of edits in order, which turns one version into the other.
 
+part proofs/script
+
 import ./common { most_kept }
-import ./units { Versions }
+import ./units { Versions, are_alike }
 
 // Replaces old_start..old_end of the original with new_start..new_end of the revision. These count
 // units while the edits are being found, and elements after that.
@@ -108,8 +110,16 @@ pub fn Edit.in_elements<T>(self, versions: Versions<T>) -> Edit {
 
 // Makes one edit of any that have at most `gap` kept between them.
 pub fn joined(edits: [Edit], gap: Size) -> List<Edit> {
+  proved require are_in_order(edits)
+  claim never panics
+  claim is_joining(result, edits, edits.size, gap)
+  claim are_in_order(result)
+
   var wider = List<Edit>()
-  for next in edits {
+  for done, next in edits {
+    invariant is_joining(wider, edits, done, gap)
+    invariant are_in_order(wider)
+
     if edit wider.last() is some(last) and next.old_start - last.old_end <= gap {
       last = last.joined_to(next)
     } else {
@@ -207,4 +217,69 @@ pub spec fn are_further_apart_than(edits: [Edit], gap: Int) -> Bool {
 // be kept in front of it aren't equal.
 pub spec fn Edit.is_late<T>(self, versions: Versions<T>, equal: pure fn(T, T) -> Bool) -> Bool {
   (@removed() > 0 and @inserted() > 0) or not versions.are_equal(@old_start, @new_start, equal)
+}
+
+// The same as `is_script`, for edits that are counted in elements. Something is kept between them.
+pub spec fn is_patch<T>(
+  edits: [Edit],
+  original: [T],
+  revised: [T],
+  equal: pure fn(T, T) -> Bool,
+) -> Bool {
+  (every i, change in edits {
+    change.is_inside(original.size, revised.size)
+      and are_alike(
+        old_resume(edits, i),
+        change.old_start,
+        new_resume(edits, i),
+        change.new_start,
+        original,
+        revised,
+        equal,
+      )
+  })
+    and are_alike(
+      old_resume(edits, edits.size),
+      original.size,
+      new_resume(edits, edits.size),
+      revised.size,
+      original,
+      revised,
+      equal,
+    )
+    and are_further_apart_than(edits, 0)
+}
+
+// `wider` is the first `count` edits, cut into groups just where more than the gap is kept.
+pub spec fn is_joining(wider: [Edit], edits: [Edit], count: Int, gap: Int) -> Bool {
+  0 <= count <= edits.size
+    and old_resume(wider, wider.size) == old_resume(edits, count)
+    and new_resume(wider, wider.size) == new_resume(edits, count)
+    and wider.is_empty() == (count == 0)
+    and (every k in 0..wider.size {
+      any i in 0..count { start_together(wider, k, edits, i) }
+    })
+    and (every i in 0..count {
+      if i == 0 or edits[i].old_start - edits[i - 1].old_end > gap {
+        any k in 0..wider.size { start_together(wider, k, edits, i) }
+      }
+    })
+    and are_further_apart_than(wider, gap)
+}
+
+// The same stretch is kept in front of both edits.
+spec fn start_together(wider: [Edit], k: Int, edits: [Edit], i: Int) -> Bool {
+  wider.get(k) is some(one)
+    and edits.get(i) is some(other)
+    and one.old_start == other.old_start
+    and one.new_start == other.new_start
+    and old_resume(wider, k) == old_resume(edits, i)
+    and new_resume(wider, k) == new_resume(edits, i)
+}
+
+pub spec fn are_in_order(edits: [Edit]) -> Bool {
+  every i, change in edits {
+    old_resume(edits, i) <= change.old_start <= change.old_end
+      and new_resume(edits, i) <= change.new_start <= change.new_end
+  }
 }

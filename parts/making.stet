@@ -2,10 +2,33 @@
 
 part of fuzzypatch
 
-// These edits are counted in elements.
+// These edits are counted in units.
 fn find_edits<T>(versions: Versions<T>, equal: pure fn(T, T) -> Bool) -> List<Edit> {
-  edits = script.moved_late(fewest.find_edits(versions, equal), versions, equal)
-  edits.map(change => change.in_elements(versions))
+  claim never panics except ["deep recursion"]
+  claim terminates
+  claim are_the_best_edits(result, versions, equal)
+
+  script.moved_late(fewest.find_edits(versions, equal), versions, equal)
+}
+
+// Returns the edit that each hunk makes, counted in elements.
+fn edits_for_hunks<T>(
+  versions: Versions<T>,
+  gap: Size,
+  equal: pure fn(T, T) -> Bool,
+) -> List<Edit> {
+  claim never panics except ["deep recursion"]
+  claim terminates
+  claim script.is_patch(result, versions.original.items, versions.revised.items, equal)
+
+  found = find_edits(versions, equal)
+  apart = found.map(change => change.in_elements(versions))
+  proof script.a_script_makes_a_patch(found, apart, versions, equal)
+  edits = script.joined(apart, gap)
+  proof script.joining_keeps_a_patch(
+    edits, apart, gap, versions.original.items, versions.revised.items, equal,
+  )
+  edits
 }
 
 fn context_for<T>(
@@ -46,4 +69,19 @@ fn hunk_for<T: Copy>(
   // With more errors than this, a short hunk would match just anywhere.
   hunk.budget = min(budget, (hunk.before.size + hunk.remove.size + hunk.after.size) / 2)
   hunk
+}
+
+// The claims on `make_patch` are written in terms of these definitions, which are never compiled.
+
+// The edits turn the original's units into the revision's, and no way changes fewer. Something is
+// kept between them, and any that only inserts or only removes is as late as it can go.
+spec fn are_the_best_edits<T>(
+  edits: [Edit],
+  versions: Versions<T>,
+  equal: pure fn(T, T) -> Bool,
+) -> Bool {
+  script.is_script(edits, versions, equal)
+    and script.changed(edits) == script.fewest_changes(versions, equal)
+    and script.are_further_apart_than(edits, 0)
+    and every change in edits { change.is_late(versions, equal) }
 }

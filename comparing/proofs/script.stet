@@ -1,0 +1,86 @@
+// Why edits still turn one version into the other when they're counted in elements, and joined.
+
+part of script
+
+proof fn kept_units_are_alike<T>(
+  x0: Int,
+  y0: Int,
+  x1: Int,
+  y1: Int,
+  versions: Versions<T>,
+  equal: pure fn(T, T) -> Bool,
+) {
+  require 0 <= x0 <= versions.original.count() and 0 <= y0 <= versions.revised.count()
+  require is_kept(x0, y0, x1, y1, versions, equal)
+  decreases x1 - x0
+  claim x1 <= versions.original.count() and y1 <= versions.revised.count()
+  claim are_alike(
+    versions.original.start(x0),
+    versions.original.start(x1),
+    versions.revised.start(y0),
+    versions.revised.start(y1),
+    versions.original.items,
+    versions.revised.items,
+    equal,
+  )
+
+  if x0 < x1 {
+    prove versions.are_equal(x1 - 1, y1 - 1, equal)
+    kept_units_are_alike(x0, y0, x1 - 1, y1 - 1, versions, equal)
+  }
+}
+
+pub proof fn a_script_makes_a_patch<T>(
+  edits: [Edit],
+  scaled: [Edit],
+  versions: Versions<T>,
+  equal: pure fn(T, T) -> Bool,
+) {
+  require is_script(edits, versions, equal) and are_further_apart_than(edits, 0)
+  require scaled.size == edits.size
+    and every i, change in edits { scaled[i] == change.in_elements(versions) }
+  claim is_patch(scaled, versions.original.items, versions.revised.items, equal)
+
+  prove every i, change in scaled {
+    are_alike(
+      old_resume(scaled, i),
+      change.old_start,
+      new_resume(scaled, i),
+      change.new_start,
+      versions.original.items,
+      versions.revised.items,
+      equal,
+    )
+  } by {
+    kept_units_are_alike(
+      old_resume(edits, i),
+      new_resume(edits, i),
+      edits[i].old_start,
+      edits[i].new_start,
+      versions,
+      equal,
+    )
+  }
+
+  kept_units_are_alike(
+    old_resume(edits, edits.size),
+    new_resume(edits, edits.size),
+    versions.original.count(),
+    versions.revised.count(),
+    versions,
+    equal,
+  )
+}
+
+pub proof fn joining_keeps_a_patch<T>(
+  wider: [Edit],
+  edits: [Edit],
+  gap: Size,
+  original: [T],
+  revised: [T],
+  equal: pure fn(T, T) -> Bool,
+) {
+  require is_patch(edits, original, revised, equal)
+  require is_joining(wider, edits, edits.size, gap) and are_in_order(wider)
+  claim is_patch(wider, original, revised, equal)
+}
