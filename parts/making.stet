@@ -38,6 +38,11 @@ fn context_for<T>(
   growth: Growth?,
   equal: pure fn(T, T) -> Bool,
 ) -> Size {
+  proved require change.old_start <= change.old_end <= original.size
+  claim never panics
+  claim terminates
+  claim is_grown(result, change.old_start, change.old_end, original, context, growth, equal)
+
   Growth { largest_context, distance } = growth else return context
   if largest_context <= context { return context }
 
@@ -84,4 +89,24 @@ spec fn are_the_best_edits<T>(
     and script.changed(edits) == script.fewest_changes(versions, equal)
     and script.are_further_apart_than(edits, 0)
     and every change in edits { change.is_late(versions, equal) }
+}
+
+// This is the smallest size from `context` up at which original[start..end] has no rival, or else
+// the largest that's allowed.
+pub spec fn is_grown<T>(
+  size: Int,
+  start: Int,
+  end: Int,
+  original: [T],
+  context: Size,
+  growth: Growth?,
+  equal: pure fn(T, T) -> Bool,
+) -> Bool {
+  Growth { largest_context, distance } = growth else return size == context
+  largest = max(largest_context, context)
+  context <= size <= largest
+    and (size == largest or not rivals.has_rival(original, start, end, size, 2 * distance, equal))
+    and every smaller in context..size {
+      rivals.has_rival(original, start, end, smaller, 2 * distance, equal)
+    }
 }
