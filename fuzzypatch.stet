@@ -2,12 +2,12 @@
 
 pub module
 
-part parts/definitions, parts/edits, parts/making, parts/proofs
+part parts/definitions, parts/edits, parts/making, parts/making_proofs, parts/proofs
 
 import ./comparing/fewest
 import ./comparing/rivals
 import ./comparing/script { Edit }
-import ./comparing/units { Versions }
+import ./comparing/units { Versions, are_alike, is_between_units }
 import ./matching/alignment { Alignment, Pieces }
 import ./matching/bitap
 import ./matching/distance {
@@ -89,11 +89,38 @@ pub fn make_patch<T: Copy>(
   gap: Size = 0,
   growth: Growth? = none,
 ) -> List<Hunk<T>> {
-  edits = edits_for_hunks(Versions.new(original, revised, is_separator), gap, equal)
-  edits.map(change => {
+  claim never panics except ["deep recursion"]
+  claim terminates
+
+  // The hunks are in order and apart, and what's between them is equal in the two versions.
+  claim turns_into(result, original.size, revised.size, original, revised, equal)
+  claim every i, hunk in result {
+    every j in 0..i { result[j].end() + gap < hunk.position }
+  }
+
+  // They make the edits that are found among the versions' units, and claimed there to be the best.
+  spec versions = Versions.new(original, revised, is_separator)
+  spec edits = edits_for_hunks(versions, gap, equal)
+  claim result.size == edits.size
+    and every i, hunk in result { makes(hunk, edits[i], original, revised) }
+  claim every change in edits { splits_no_word(change, original, revised, is_separator) }
+
+  // Each has the context and the budgets that were asked for.
+  claim every hunk in result {
+    has_its_context(hunk, original, context, growth, equal)
+      and hunk.budget == min(budget, hunk.pattern().size / 2)
+      and hunk.removal_budget == removal_budget
+  }
+
+  changes = edits_for_hunks(Versions.new(original, revised, is_separator), gap, equal)
+  hunks = changes.map(change => {
     size = context_for(change, original, context, growth, equal)
     hunk_for(change, original, revised, size, budget, removal_budget)
   })
+
+  proof hunks_make_the_edits(hunks, changes, changes.size, original, revised, equal)
+  proof script.all_are_apart(changes, gap)
+  hunks
 }
 
 // If the caller has no test for separators, every element is one.

@@ -283,3 +283,11 @@ pub spec fn are_in_order(edits: [Edit]) -> Bool {
       and new_resume(edits, i) <= change.new_start <= change.new_end
   }
 }
+
+// The edit, which is counted in elements, starts and ends between units in both versions.
+pub spec fn Edit.is_of_whole_units<T>(self, versions: Versions<T>) -> Bool {
+  versions.original.are_cut_at(@old_start)
+    and versions.original.are_cut_at(@old_end)
+    and versions.revised.are_cut_at(@new_start)
+    and versions.revised.are_cut_at(@new_end)
+}

@@ -42,6 +42,10 @@ fn Units.get(self, index: Size) -> [T] { @items[@start(index)..@start(index + 1)
 pub data Versions<T> { original: Units<T>, revised: Units<T> }
 
 pub fn Versions.new(original: [T], revised: [T], is_separator: pure fn(T) -> Bool) -> Versions<T> {
+  claim never panics
+  claim identical(result.original.items, original) and result.original.are_divided_by(is_separator)
+  claim identical(result.revised.items, revised) and result.revised.are_divided_by(is_separator)
+
   Versions {
     original: Units.new(original, is_separator),
     revised: Units.new(revised, is_separator),
@@ -81,6 +85,10 @@ spec fn rises_from_zero(bounds: [Size]) -> Bool {
 pub spec fn is_between_units<T>(at: Int, items: [T], is_separator: pure fn(T) -> Bool) -> Bool {
   0 <= at <= items.size
     and (at == 0 or at == items.size or is_separator(items[at - 1]) or is_separator(items[at]))
+}
+
+pub spec fn Units.are_cut_at(self, at: Int) -> Bool {
+  any index in 0..=@count() { @start(index) == at }
 }
 
 // The units are cut wherever that doesn't split a word, and nowhere else.

@@ -20,6 +20,19 @@ fn edits_for_hunks<T>(
   claim never panics except ["deep recursion"]
   claim terminates
   claim script.is_patch(result, versions.original.items, versions.revised.items, equal)
+  claim every change in result { change.is_of_whole_units(versions) }
+
+  // They're the best edits, joined just where they're within the gap.
+  claim {
+    best = find_edits(versions, equal)
+    are_the_best_edits(best, versions, equal)
+      and script.is_joining(
+        result,
+        best.map(change => change.in_elements(versions)),
+        best.size,
+        gap,
+      )
+  }
 
   found = find_edits(versions, equal)
   apart = found.map(change => change.in_elements(versions))
@@ -28,6 +41,7 @@ fn edits_for_hunks<T>(
   proof script.joining_keeps_a_patch(
     edits, apart, gap, versions.original.items, versions.revised.items, equal,
   )
+  proof script.joining_keeps_units_whole(edits, apart, gap, versions)
   edits
 }
 
@@ -66,6 +80,12 @@ fn hunk_for<T: Copy>(
   budget: Size,
   removal_budget: Size?,
 ) -> Hunk<T> {
+  proved require change.is_inside(original.size, revised.size)
+  claim never panics
+  claim makes(result, change, original, revised) and has_context(result, original, context)
+  claim result.budget == min(budget, result.pattern().size / 2)
+  claim result.removal_budget == removal_budget
+
   insert = revised[change.new_start..change.new_end]
   var hunk = Hunk.from_edit(
     original, change.old_start, change.old_end, insert, context, budget, removal_budget,
@@ -109,4 +129,68 @@ pub spec fn is_grown<T>(
     and every smaller in context..size {
       rivals.has_rival(original, start, end, smaller, 2 * distance, equal)
     }
+}
+
+// Where the hunk's removal ends, in the sequence that the patch was made for.
+pub spec fn Hunk.end(self) -> Int { @position + @remove.size }
+
+// The hunks turn original[..old_size] into revised[..new_size]. Each inserts just what the revision
+// has there, and the elements that they keep are equal to the revision's.
+pub spec fn turns_into<T>(
+  hunks: [Hunk<T>],
+  old_size: Int,
+  new_size: Int,
+  original: [T],
+  revised: [T],
+  equal: pure fn(T, T) -> Bool,
+) -> Bool {
+  decreases hunks.size
+
+  hunk = hunks.last() else return are_alike(0, old_size, 0, new_size, original, revised, equal)
+  new_end = new_size - (old_size - hunk.end())
+  new_start = new_end - hunk.insert.size
+  are_alike(hunk.end(), old_size, new_end, new_size, original, revised, equal)
+    and 0 <= new_start
+    and identical(hunk.insert[..], revised[new_start..new_end])
+    and turns_into(hunks[..hunks.size - 1], hunk.position, new_start, original, revised, equal)
+}
+
+spec fn makes<T>(hunk: Hunk<T>, change: Edit, original: [T], revised: [T]) -> Bool {
+  change.is_inside(original.size, revised.size)
+    and hunk.position == change.old_start
+    and identical(hunk.remove[..], original[change.old_start..change.old_end])
+    and identical(hunk.insert[..], revised[change.new_start..change.new_end])
+}
+
+spec fn splits_no_word<T>(
+  change: Edit,
+  original: [T],
+  revised: [T],
+  is_separator: pure fn(T) -> Bool,
+) -> Bool {
+  is_between_units(change.old_start, original, is_separator)
+    and is_between_units(change.old_end, original, is_separator)
+    and is_between_units(change.new_start, revised, is_separator)
+    and is_between_units(change.new_end, revised, is_separator)
+}
+
+// The hunk has this many of the original's elements on each side, or as many as there are.
+pub spec fn has_context<T>(hunk: Hunk<T>, original: [T], size: Int) -> Bool {
+  0 <= size
+    and hunk.end() <= original.size
+    and identical(hunk.before[..], original[max(hunk.position - size, 0)..hunk.position])
+    and identical(hunk.after[..], original[hunk.end()..min(hunk.end() + size, original.size)])
+}
+
+pub spec fn has_its_context<T>(
+  hunk: Hunk<T>,
+  original: [T],
+  context: Size,
+  growth: Growth?,
+  equal: pure fn(T, T) -> Bool,
+) -> Bool {
+  any size: Size {
+    is_grown(size, hunk.position, hunk.end(), original, context, growth, equal)
+      and has_context(hunk, original, size)
+  }
 }

@@ -84,3 +84,30 @@ pub proof fn joining_keeps_a_patch<T>(
   require is_joining(wider, edits, edits.size, gap) and are_in_order(wider)
   claim is_patch(wider, original, revised, equal)
 }
+
+pub proof fn all_are_apart(edits: [Edit], gap: Size) {
+  require are_in_order(edits) and are_further_apart_than(edits, gap)
+  decreases edits.size
+  claim every i, change in edits {
+    every j in 0..i { edits[j].old_end + gap < change.old_start }
+  }
+
+  if edits.size > 1 { all_are_apart(edits[..edits.size - 1], gap) }
+}
+
+pub proof fn joining_keeps_units_whole<T>(
+  wider: [Edit],
+  edits: [Edit],
+  gap: Size,
+  versions: Versions<T>,
+) {
+  require every change in edits { change.is_of_whole_units(versions) }
+  require is_joining(wider, edits, edits.size, gap)
+  claim every change in wider { change.is_of_whole_units(versions) }
+
+  prove every k in 0..=wider.size {
+    k == 0
+      or (versions.original.are_cut_at(old_resume(wider, k))
+        and versions.revised.are_cut_at(new_resume(wider, k)))
+  }
+}
