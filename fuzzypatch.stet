@@ -2,7 +2,7 @@
 
 pub module
 
-part parts/definitions, parts/edits, parts/making, parts/making_proofs, parts/proofs
+part parts/definitions, parts/edits, parts/making, parts/proofs
 
 import ./comparing/fewest
 import ./comparing/rivals
@@ -96,6 +96,11 @@ pub fn make_patch<T: Copy>(
   claim turns_into(result, original.size, revised.size, original, revised, equal)
   claim every i, hunk in result {
     every j in 0..i { result[j].end() + gap < hunk.position }
+  }
+
+  // So long as each element equals itself, they match the original exactly where they say.
+  claim if every element in original { equal(element, element) } {
+    every hunk in result { is_in_place(original, hunk, equal) }
   }
 
   // They make the edits that are found among the versions' units, and claimed there to be the best.

@@ -1,5 +1,5 @@
 // This file is only here for the proofs, and the package's users can't import it.
-import ./fuzzypatch { Growth, Hunk, Patched }
+import ./fuzzypatch { Growth, Hunk, Outcome, Patched, is_unmoved, spliced, turns_into }
 
 // A function that takes a closure is proved for the closures that it's given. This one is given any
 // relation at all, so no proof can lean on what real equality is like.
@@ -41,27 +41,122 @@ pub fn edit_by_patching(
   fuzzypatch.apply(original, [hunk], distance, (a, b) => a == b).items
 }
 
-// The same for making a patch, which is also given any set of separators.
-pub fn make_with_any_relation(
-  original: [Int],
-  revised: [Int],
-  relation: Set<(Int, Int)>,
+pub data Settings {
   context: Size,
   budget: Size,
   removal_budget: Size?,
-  separators: Set<Int>,
   gap: Size,
   growth: Growth?,
-) -> List<Hunk<Int>> {
-  fuzzypatch.make_patch(
+  distance: Size,
+}
+
+// Making a patch is proved for any relation too, and for any set of separators.
+pub fn round_trip_with_any_relation(
+  original: [Int],
+  revised: [Int],
+  relation: Set<(Int, Int)>,
+  separators: Set<Int>,
+  settings: Settings,
+) -> Patched<Int> {
+  round_trip(
     original,
     revised,
     (a, b) => relation.has((a, b)),
-    context,
-    budget,
-    removal_budget,
     element => separators.has(element),
-    gap,
-    growth,
+    settings,
+  )
+}
+
+pub fn round_trip_of_lines(
+  original: [Text],
+  revised: [Text],
+  relation: Set<(Text, Text)>,
+  separators: Set<Text>,
+  settings: Settings,
+) -> Patched<Text> {
+  round_trip(
+    original,
+    revised,
+    (a, b) => relation.has((a, b)),
+    element => separators.has(element),
+    settings,
+  )
+}
+
+// A patch that's applied to its original gives the revision, so long as each element equals itself.
+fn round_trip<T: Copy>(
+  original: [T],
+  revised: [T],
+  equal: pure fn(T, T) -> Bool,
+  is_separator: pure fn(T) -> Bool,
+  settings: Settings,
+) -> Patched<T> {
+  claim if every element in original { equal(element, element) } {
+    is_like(result.items, revised, equal) and every outcome in result.outcomes {
+      outcome is :applied(place) and place.offset == 0 and place.errors == 0
+    }
+  }
+
+  Settings { context, budget, removal_budget, gap, growth, distance } = settings
+  hunks = fuzzypatch.make_patch(
+    original, revised, equal, context, budget, removal_budget, is_separator, gap, growth,
+  )
+  patched = fuzzypatch.apply(original, hunks, distance, equal)
+  prove if every element in original { equal(element, element) } {
+    is_like(patched.items, revised, equal)
+  } by {
+    prove hunks[..hunks.size].size == hunks.size
+    unmoved_hunks_give_the_revision(
+      hunks, patched.outcomes, patched.order, hunks.size, original.size, revised.size, original,
+      revised, equal,
+    )
+  }
+
+  patched
+}
+
+// Each item is the revision's own, or is equal to it.
+spec fn is_like<T>(items: [T], revised: [T], equal: pure fn(T, T) -> Bool) -> Bool {
+  items.size == revised.size
+    and every i, item in items { identical(item, revised[i]) or equal(item, revised[i]) }
+}
+
+// The first `count` hunks are the ones in the order.
+proof fn unmoved_hunks_give_the_revision<T>(
+  hunks: [Hunk<T>],
+  outcomes: [Outcome],
+  order: [Size],
+  count: Int,
+  old_size: Int,
+  new_size: Int,
+  original: [T],
+  revised: [T],
+  equal: pure fn(T, T) -> Bool,
+) {
+  require 0 <= count <= hunks.size == outcomes.size
+  require every i, outcome in outcomes { is_unmoved(outcome, hunks[i]) }
+  require (every index in order { index < count }) and every index in 0..count { order.has(index) }
+  require every i in 0..order.size {
+    every j in 0..i { order[j] < order[i] }
+  }
+
+  require turns_into(hunks[..count], old_size, new_size, original, revised, equal)
+  decreases count
+  claim 0 <= new_size <= revised.size
+  claim is_like(spliced(original, hunks, outcomes, order, old_size), revised[..new_size], equal)
+
+  hunk = hunks.get(count - 1) else return
+  prove order.has(count - 1) and order.last() == count - 1
+  new_start = new_size - (old_size - hunk.end()) - hunk.insert.size
+  unmoved_hunks_give_the_revision(
+    hunks,
+    outcomes,
+    order[..order.size - 1],
+    count - 1,
+    hunk.position,
+    new_start,
+    original,
+    revised,
+    equal,
   )
 }

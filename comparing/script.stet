@@ -2,7 +2,7 @@
 
 part proofs/script
 
-import ./common { most_kept }
+import ./common { more_units_keep_no_less, most_kept }
 import ./units { Versions, are_alike }
 
 // Replaces old_start..old_end of the original with new_start..new_end of the revision. These count

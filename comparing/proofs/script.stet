@@ -111,3 +111,59 @@ pub proof fn joining_keeps_units_whole<T>(
         and versions.revised.are_cut_at(new_resume(wider, k)))
   }
 }
+
+// This checks the definition of the fewest changes: no list of edits that works has fewer.
+pub proof fn no_script_changes_fewer<T>(
+  edits: [Edit],
+  versions: Versions<T>,
+  equal: pure fn(T, T) -> Bool,
+) {
+  require is_script(edits, versions, equal)
+  claim changed(edits) >= fewest_changes(versions, equal)
+
+  none_keeps_more(edits, edits.size, versions, equal)
+}
+
+proof fn none_keeps_more<T>(
+  edits: [Edit],
+  count: Int,
+  versions: Versions<T>,
+  equal: pure fn(T, T) -> Bool,
+) {
+  require is_script(edits, versions, equal) and 0 <= count <= edits.size
+  decreases count
+
+  spec x = old_pause(edits, count, versions.original.count())
+  spec y = new_pause(edits, count, versions.revised.count())
+  claim changed(edits[..count]) >= x + y - 2 * most_kept(0, 0, x, y, versions, equal)
+
+  (x0, y0) = (old_resume(edits, count), new_resume(edits, count))
+  kept_units_count(
+    x0,
+    y0,
+    old_pause(edits, count, versions.original.count()),
+    new_pause(edits, count, versions.revised.count()),
+    versions,
+    equal,
+  )
+  if edits.get(count - 1) is some(last) {
+    none_keeps_more(edits, count - 1, versions, equal)
+    more_units_keep_no_less(last.old_start, last.new_start, x0, y0, versions, equal)
+  }
+}
+
+proof fn kept_units_count<T>(
+  x0: Int,
+  y0: Int,
+  x1: Int,
+  y1: Int,
+  versions: Versions<T>,
+  equal: pure fn(T, T) -> Bool,
+) {
+  require 0 <= x0 and 0 <= y0 and is_kept(x0, y0, x1, y1, versions, equal)
+  decreases x1 - x0
+  claim most_kept(0, 0, x1, y1, versions, equal)
+    >= most_kept(0, 0, x0, y0, versions, equal) + x1 - x0
+
+  if x0 < x1 { kept_units_count(x0, y0, x1 - 1, y1 - 1, versions, equal) }
+}
