@@ -1,22 +1,34 @@
 # fuzzypatch
-Applies edits to a sequence that has drifted since they were made. Each hunk is looked for near its expected position, within an error budget, and is reported with its offset and error count or the reason that it was rejected. The elements can be characters, lines, bases or any other type that can be copied, and you say when two are equal.
+Makes a patch from two versions of a sequence, and applies it to one that has drifted since. Each hunk is looked for near its expected position, within an error budget, and is reported with its offset and error count or the reason that it was rejected. The elements can be characters, lines, bases or any other type that can be copied, and you say when two are equal.
 
 Add it with `stet add DIR scope/fuzzypatch`, where DIR is this folder.
 
 ```stet
-import scope/fuzzypatch { Hunk }
+import scope/fuzzypatch { Growth }
 
 fn main() {
-  // Replace "cat", with 4 elements of context on each side, and allow 2 errors.
-  hunk = Hunk.from_edit("the cat sat".bytes, 4, 7, "dog".bytes, context: 4, budget: 2)
+  original = "the cat sat on the mat".bytes
+  revised = "the dog sat on the red mat".bytes
+  hunks = fuzzypatch.make_patch(
+    original,
+    revised,
+    equal: (a, b) => a == b,
+    context: 16,
+    budget: 4,
+    removal_budget: 0,
+    is_separator: byte => byte == ' ',
+    gap: 1,
+    growth: Growth { largest_context: 200, distance: 500 },
+  )
 
-  drifted = "and then the cart sat down".bytes
-  patched = fuzzypatch.apply(drifted, [hunk], distance: 20, equal: (a, b) => a == b)
+  // Meanwhile, someone else has changed the original.
+  latest = "and then the cat sits on the mat".bytes
+  patched = fuzzypatch.apply(latest, hunks, distance: 500, equal: (a, b) => a == b)
 
-  Console.print(patched.items.utf8_lossy())  // and then the dog sat down
+  Console.print(patched.items.utf8_lossy())  // and then the dog sits on the red mat
   for outcome in patched.outcomes {
     match outcome {
-      :applied(place) => Console.print("moved by {place.offset}")  // moved by 9
+      :applied(place) => Console.print("moved by {place.offset}")
       :rejected(_) => Console.print("{outcome}")
     }
   }
@@ -25,8 +37,25 @@ fn main() {
 
 For text that isn't ASCII, patch `text.char_list()`, so that an edit can't split a character. demo/main.stet does that for a notes app, and also moves a variant onto a revised genome.
 
+## Making a patch
+`make_patch` removes and inserts the fewest units, and returns ordinary hunks in order of position. Changes with nothing kept between them are one edit, and an edit that only inserts or only removes goes as late as it can. The same inputs always give the same patch.
+
+| Argument | Meaning | For prose | For bases |
+|-|-|-|-|
+| `equal` | It's given the old element first, and needn't be symmetric or transitive. | `==` | `==`, or one that ignores case |
+| `context` | How many of the old version's elements a hunk has on each side, if there are that many. | 16 | 20 |
+| `budget` | Each hunk gets this, but no more than half the length of its context and removal together. | 4 | 4 |
+| `removal_budget` | Optional. Each hunk gets it as it is. | 0 | 0 |
+| `is_separator` | Optional. Each separator is a unit, and so is each run of other elements, so no edit splits a word. Without it, each element is a unit. | Spaces and line breaks | Leave it out |
+| `gap` | Optional, and otherwise 0. Edits with at most this many kept elements between them are one hunk, which is applied or rejected whole. | 1, or 5 to span a short word | 0, or 10 to keep near changes together |
+| `growth` | Optional. A hunk takes the smallest context, up to `largest_context`, at which it has no rival. Give it the `distance` that you'll apply the patch with. | Up to 200, at 500 | Up to 200, at 500 |
+
+A rival is another exact match of a hunk's context and removal in the old version, which starts within twice the distance of the hunk's own. A hunk that still has one at the largest size takes that size.
+
+Give prose its separators. Without them, "100" to "200" is just "1" to "2", which makes someone else's "150" into "250" even with a removal budget of 0.
+
 ## Hunks
-Make one with `Hunk.from_edit`, or write out its fields. Either way, you can give it a `removal_budget`.
+If you already know an edit, make its hunk with `Hunk.from_edit`, or write out its fields. Either way, you can give it a `removal_budget`.
 
 | Field | Meaning |
 |-|-|
@@ -60,8 +89,25 @@ Conflicts are found first. Overlaps are then settled by taking the hunks with th
 - With no context on one side, a changed element at that edge may be left. So "cat" to "dog" makes "the cab" into "the dogb". With a removal budget of 0, that's a conflict.
 - Neighboring edits can change places when what's between them has drifted, and both count as applied.
 - Applying a patch twice can repeat its insertions.
+- The fewest changes aren't always the ones that were made. A rewritten passage keeps whatever happens to match, and so can a long cut or paste that has another change near it. That makes many small hunks, which a gap joins.
 
 ## Cost
+### Making a patch
+- At worst, finding the edits takes time in proportion to the versions' length times the number of elements changed. That needs very repetitive data. Otherwise it's about (units removed) × (units inserted), and a pass over the versions for each doubling of the changes. So a long cut or paste is cheap, and two long, unrelated versions are not.
+- Beyond the hunks, memory is in proportion to the length alone. It's a few numbers for each changed unit and, with separators, one for each unit.
+- Growing tries up to 4 × distance places for each hunk. Most take a comparison or two, but in very repetitive data each can take the hunk's length.
+
+These rough times are from test/making.stet, on one core.
+
+| Job | Time |
+|-|-|
+| 10 million bases with 1,000 scattered changes, growing to 200 at a distance of 500 | 0.5 s |
+| The same bases, with a million of them cut and 10 other changes | 2 s |
+| 10 million characters with 1,000 scattered changes, by words | 1 s |
+| Two unrelated texts of 20,000 characters | 4 s |
+| The same, by words | 0.3 s |
+
+### Applying a patch
 A hunk can be any length. Bitap searches for those of up to 64 elements, and for longer ones while the errors are few and the window is wider than the hunk. Otherwise a search along the diagonals of the table of edit distances finds the same place faster.
 - A hunk that hasn't drifted takes time in proportion to its length.
 - Any other takes about (2 × distance + length) × errors, where one that's rejected counts its whole budget.
@@ -97,15 +143,27 @@ These hold for every call of `apply`, with hunks of any length. Errors are count
 
 `Hunk.from_edit` is proved to take the context and the budgets that you ask for, and to make a hunk that gives just that edit when it's applied to the original with `==`. It checks at run time that `start..end` is inside the original, and panics if it isn't.
 
+These hold for every call of `make_patch`. Their terms are in parts/making.stet and comparing/.
+- **The patch turns the old version into the new,** so long as each element equals itself. Applied to the old version at any distance, every hunk goes in with no offset and no errors. Each element of the result is the new version's, or a kept one that's equal to it.
+- **Before joining, no way changes fewer units.** Something is kept between any two edits, and one that only inserts or only removes can't go any later.
+- **No hunk splits a word,** in either version.
+- **Edits are joined just where they're within the gap,** and the hunks are in order of position.
+- **A hunk's position, context and removal come from the old version,** and its insertion from the new.
+- **Its context is the size that you asked for,** or with growth, the smallest from there up that has no rival, or else the largest.
+- **It has your budgets,** with the error budget held to half the length of its context and removal.
+- **It ends, and doesn't panic,** unless it runs out of memory or stack. It recurses, but each level halves the removals or the insertions.
+
 ### Where the proofs stop
-- They're for Int and Text elements under any relation that a Set of pairs can hold, so they don't lean on `equal` being symmetric or transitive (proved.stet). `from_edit`'s round trip is for Int. Other element types run the same code, and the tests use several. An `equal` of yours that panics or never ends takes `apply` with it.
+- They're for Int and Text elements under any relation that a Set of pairs can hold, so they don't lean on `equal` being symmetric or transitive (proved.stet), and for any Set of separators. `from_edit`'s round trip is for Int. Other element types run the same code, and the tests use several. An `equal` or `is_separator` of yours that panics or never ends takes the call with it.
 - They assume what Stet's library says of itself. That's proved separately, except that `sort_by` and `sort_by_int` only ask for the keys of the list's own items.
-- They say nothing of time or memory.
+- They say nothing of time, memory or the depth of the recursion.
 
 ### What's only tested
 - That the definitions mean what they should. The code that's proved to meet them is also compared with a slow model, which shares nothing with them (tests/model.tests), on hunks up to three words long.
 - That leaving the rejected hunks out of a patch gives the same outcomes for the others.
 - That it makes no difference how hunks that edit different stretches are listed.
 - That a hunk takes not much longer than a plain table of edit distances would (test/cost.stet), and that large inputs finish in good time, including a million hunks that collide (test/large.stet).
+- That making a patch agrees with its own slow model (tests/diff_model.tests), and that large versions finish in good time (test/making.stet). Its memory was only measured by hand.
+- That passages which are cut or pasted far from other changes stay whole, where that's a tie.
 - An outcome's text.
-- That a program which uses the package can be released (test/user.sh).
+- That a program which uses the package can be released, and that the example above prints what it says (test/user.sh).

@@ -28,8 +28,19 @@ fn main() {
 
   patched = fuzzypatch.apply(lines, [hunk], 2, (a, b) => a.equals_no_case_ascii(b))
   Console.print("{patched.items.join(" ")}: {patched.outcomes[0]}")
+
+  made = fuzzypatch.make_patch(lines, patched.items, (a, b) => a == b, context: 1, budget: 1)
+  for one in made { Console.print("{one.remove.join(" ")} to {one.insert.join(" ")}") }
 }
 END
 
 stet release
-test "$(out/main)" = "zero ONE new 2 three: applied at offset 1 with 1 error"
+test "$(out/main)" = "zero ONE new 2 three: applied at offset 1 with 1 error
+Two to 2"
+
+# The example that README.md opens with.
+awk '/^```stet/ { inside = 1; next } inside && /^```/ { exit } inside' "$package/README.md" >src/main.stet
+stet release
+test "$(out/main)" = "and then the dog sits on the red mat
+moved by 9
+moved by 9"
