@@ -105,7 +105,6 @@ fn round_trip<T: Copy>(
   prove if every element in original { equal(element, element) } {
     is_like(patched.items, revised, equal)
   } by {
-    prove hunks[..hunks.size].size == hunks.size
     unmoved_hunks_give_the_revision(
       hunks, patched.outcomes, patched.order, hunks.size, original.size, revised.size, original,
       revised, equal,
@@ -146,7 +145,6 @@ proof fn unmoved_hunks_give_the_revision<T>(
   claim is_like(spliced(original, hunks, outcomes, order, old_size), revised[..new_size], equal)
 
   hunk = hunks.get(count - 1) else return
-  prove order.has(count - 1) and order.last() == count - 1
   new_start = new_size - (old_size - hunk.end()) - hunk.insert.size
   unmoved_hunks_give_the_revision(
     hunks,

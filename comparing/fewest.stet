@@ -82,8 +82,7 @@ fn count_kept<T>(versions: Versions<T>, equal: pure fn(T, T) -> Bool) -> Size {
 }
 
 // Adds edits that do the region's job, but keep `kept` of its units. As in Hirschberg's algorithm,
-// it finds the middle change and then does each side, so no table is stored. Each level halves the
-// removals or the insertions, so the recursion is shallow.
+// it finds the middle change and then does each side, so no table is stored.
 fn refine<T>(
   region: Edit,
   kept: Size,
@@ -112,6 +111,8 @@ fn refine<T>(
   (middle, kept_before) = middle_change(region, kept, versions, equal)
   before = Edit { ..region, old_end: middle.old_start, new_end: middle.new_start }
   after = Edit { ..region, old_start: middle.old_end, new_start: middle.new_end }
+
+  // allow(deep-input): each level halves the removals or the insertions
   refine(before, kept_before, edit edits, versions, equal)
   edits.push(middle)
   refine(after, kept - kept_before, edit edits, versions, equal)

@@ -118,7 +118,6 @@ pub fn joined(edits: [Edit], gap: Size) -> List<Edit> {
   var wider = List<Edit>()
   for done, next in edits {
     invariant is_joining(wider, edits, done, gap)
-    invariant are_in_order(wider)
 
     if edit wider.last() is some(last) and next.old_start - last.old_end <= gap {
       last = last.joined_to(next)

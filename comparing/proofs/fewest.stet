@@ -74,6 +74,8 @@ proof fn the_rows_meet<T>(
     versions,
     equal,
   )
+
+  // Each row reaches at least as far as that way does, so they meet in its column.
   prove before[way.column] + after[rest] >= kept
 }
 

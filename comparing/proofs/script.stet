@@ -25,7 +25,6 @@ proof fn kept_units_are_alike<T>(
   )
 
   if x0 < x1 {
-    prove versions.are_equal(x1 - 1, y1 - 1, equal)
     kept_units_are_alike(x0, y0, x1 - 1, y1 - 1, versions, equal)
   }
 }
