@@ -1,7 +1,7 @@
 # Notes
 
 ## Open questions about the spec
-None.
+- Should a long cut or paste stay one hunk, even where that changes a few more units? Today the fewest units win, as rule 11 asks. So if I insert a base 100,000 before a cut of a million, the bases between can be matched up with ones inside the cut, which saves two changes and makes tens of thousands of hunks. A gap joins them.
 
 ## Rules that must always hold
 1. If my sequence hasn't drifted, I get exactly what ordinary patching gives.

@@ -155,6 +155,7 @@ These hold for every call of `make_patch`. Their terms are in parts/making.stet 
 
 ### Where the proofs stop
 - They're for Int and Text elements under any relation that a Set of pairs can hold, so they don't lean on `equal` being symmetric or transitive (proved.stet), and for any Set of separators. `from_edit`'s round trip is for Int. Other element types run the same code, and the tests use several. An `equal` or `is_separator` of yours that panics or never ends takes the call with it.
+- Your program's release proves some of them again, for your own `equal`. It's refused if that could panic on any pair, as by an overflow, and may be if it builds a text or a list.
 - They assume what Stet's library says of itself. That's proved separately, except that `sort_by` and `sort_by_int` only ask for the keys of the list's own items.
 - They say nothing of time, memory or the depth of the recursion.
 
