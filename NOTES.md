@@ -1,7 +1,7 @@
 # Notes
 
 ## Open questions about the spec
-- Should a long cut or paste stay one hunk, even where that changes a few more units? Today the fewest units win, as rule 11 asks. So if I insert a base 100,000 before a cut of a million, the bases between can be matched up with ones inside the cut, which saves two changes and makes tens of thousands of hunks. A gap joins them.
+- Should `skip_applied` outrank rules 1 and 10? They clash where a whole patch still matches exactly in place, and a hunk's result is there too. That may be a replay, or a first try at repeating what follows, and `apply` can't tell which. Today the rules win, and the patch is applied. So a patch that only adds " down" to the end of "the cat sat" adds it again when it's replayed. README.md gives a way around that.
 
 ## Rules that must always hold
 1. If my sequence hasn't drifted, I get exactly what ordinary patching gives.
@@ -16,6 +16,8 @@
 10. If I make a patch from two versions and apply it to the old one, at any distance, every hunk is applied with no offset and no errors, and I get the new version, so long as each element equals itself. Kept elements outside the hunks stay as the old version had them.
 11. Before edits are joined, no way changes fewer units, and no edit splits a word.
 12. At worst, finding the edits takes time in proportion to the versions' length times the number of elements changed, and memory in proportion to their length alone.
+13. A hunk is only reported as already applied if I asked to skip such hunks, and its result (its before, insertion and after together) is exactly there, at the reported offset.
+14. A hunk that's already applied changes nothing, and blocks no other.
 
 ## Other rules
 - One hunk's offset doesn't move the search for the next, as it does in GNU patch. So one stray hunk can't drag others after it.
@@ -24,8 +26,9 @@
 - A hunk is placed and lined up without regard to its removal budget. If it's then over that budget, it's a conflict, and takes no part in settling overlaps. A hunk that has no removal budget, or only inserts, never has a conflict.
 - An insertion may touch either end of another hunk's removal, but overlaps it if it falls inside.
 - Edits that start at one place go shortest first, so insertions there come ahead of a removal. Edits of the very same stretch go in the order that they had in the original (by position, and then shortest first), and then in the patch's order.
-- A hunk whose elements have already been removed is still applied if that's within its budget and any removal budget, and its insertion is made.
-- A hunk that has already been applied isn't recognized. Inserting "oat " in "buy oat milk" again gives "buy oat oat milk", if that's within its budget.
+- A hunk whose elements have already been removed is still applied if that's within its budget and any removal budget, and its insertion is made, unless it's skipped as already applied.
+- With `skip_applied`, a hunk is already applied if an exact copy of its result starts within the distance, whatever its budgets. The nearest copy counts, and the earlier on a tie. An empty result never counts. The exception is a hunk whose best match has no errors, and is nearer than that copy or contains all of it.
+- Nothing is skipped if there's no drift, which means that every hunk matches exactly at its position and no two edits overlap. Otherwise even a hunk that matches at its position can be skipped.
 - There's no limit on the work that a patch may take.
 - An edit that only inserts or only removes goes as late as it can, even if it then meets the next edit and becomes one with it.
 - A gap is counted in elements, also when the units are words.
