@@ -80,6 +80,18 @@ pub fn best_match<T>(
   none
 }
 
+// Returns the start of the nearest exact copy of the pattern within `distance` of `expected`, and
+// the earlier on a tie.
+pub fn nearest_copy<T>(
+  target: [T],
+  pattern: [T],
+  expected: Position,
+  distance: Size,
+  equal: pure fn(T, T) -> Bool,
+) -> Size? {
+  best_match(target, pattern, expected, distance, 0, equal)?.start
+}
+
 fn occurs_at<T>(target: [T], pattern: [T], start: Int, equal: pure fn(T, T) -> Bool) -> Bool {
   claim result == is_at(target, pattern, start, equal)
 

@@ -58,3 +58,24 @@ test "a match is found at exactly the search distance, and no further" {
   expect find("abcd", "abcd", distance, distance, 0) == (0, 0)
   expect find("abcd", "abcd", distance, distance - 1, 0) is none
 }
+
+fn find_copy(target: Str, pattern: Str, expected: Int, distance: Size) -> Size? {
+  nearest_copy(target.bytes, pattern.bytes, expected, distance, (a, b) => a == b)
+}
+
+test find_copy {
+  "abcd..abcd", "abcd", 4, 9 => 6
+  "abcd..abcd", "abcd", 3, 9 => 0  // The earlier copy wins a tie.
+  "abcd..abXd", "abcd", 6, 6 => 0
+  "abcd..abXd", "abcd", 6, 5 => none
+  "abc", "abcd", 0, 9        => none
+}
+
+test "the nearest copy is the model's" (target: List<Letter>, seed: u64) {
+  var rng = random.new(seed)
+  pattern = List.filled_by(rng.below(5), _ => Letter.all[rng.below(4)])
+  expected = rng.below(target.size + 7) - 3
+  distance = rng.below(target.size + 3)
+  expect nearest_copy(target, pattern, expected, distance, model.fits).map(start => Int(start))
+    == model.nearest_copy(target, pattern, expected, distance)
+}

@@ -73,6 +73,18 @@ pub fn best_place(
   best
 }
 
+// The start of the nearest exact copy, and the earlier on a tie.
+pub fn nearest_copy(target: [Letter], pattern: [Letter], expected: Int, distance: Size) -> Int? {
+  for away in 0..=distance {
+    for start in [expected - away, expected + away] {
+      if start < 0 or start + pattern.size > target.size { continue }
+      if edit_distance(pattern, target[start..start + pattern.size]) == 0 { return start }
+    }
+  }
+
+  none
+}
+
 // Tries every way to cut a prefix of the text in three. Returns the errors, start and end of the
 // one with the fewest errors, then the shortest middle, and then the latest.
 pub fn best_cut(
