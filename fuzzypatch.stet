@@ -2,7 +2,7 @@
 
 pub module
 
-part parts/definitions, parts/edits, parts/making, parts/proofs
+part parts/definitions, parts/edits, parts/making, parts/proofs, parts/skipping
 
 import ./comparing/fewest
 import ./comparing/rivals
@@ -148,6 +148,7 @@ pub type Rejection =
   | no_match  // Every place within the search distance has more errors than the budget.
   | overlaps(hunk: Size)  // Its edit collides with that of the applied hunk that has this index.
   | conflict(place: Placement)  // It would have gone here, but is over its removal budget.
+  | already_applied(offset: Int)  // Its result starts this much later than its context is expected.
 
 Outcome is Shown {
   fn text(self) -> Text {
@@ -159,6 +160,7 @@ Outcome is Shown {
       :rejected(:overlaps(hunk)) => "rejected: overlaps hunk {hunk}"
       :rejected(:conflict(place)) =>
         "rejected: conflicts with a change at {place.start}..{place.end}"
+      :rejected(:already_applied(offset)) => "rejected: already applied at offset {offset}"
     }
   }
 }
@@ -174,11 +176,16 @@ pub data Patched<T> {
 // Each hunk is looked for in the unpatched target, up to `distance` elements either side of its own
 // position, so the hunks may be in any order. `equal` is given an element of a hunk and then one of
 // the target, and needn't be symmetric or transitive, so it can have wildcards.
+//
+// With `skip_applied`, a hunk is rejected if an exact copy of its before, insertion and after is
+// within the distance, unless the hunk has an exact match that's nearer or contains the copy. But
+// if the whole patch fits with no drift, nothing is skipped.
 pub fn apply<T: Copy>(
   target: [T],
   hunks: [Hunk<T>],
   distance: Size,
   equal: pure fn(T, T) -> Bool,
+  skip_applied: Bool = false,
 ) -> Patched<T> {
   claim never panics
   claim terminates
@@ -246,6 +253,10 @@ pub fn apply<T: Copy>(
   }
 
   var outcomes = hunks.map(hunk => locate(target, hunk, distance, equal))
+  if skip_applied and has_drifted(hunks, outcomes) {
+    reject_already_applied(edit outcomes, target, hunks, distance, equal)
+  }
+
   order = reject_overlaps(edit outcomes, sequence_order(hunks, outcomes), hunks)
   proof unmoved_hunks_patch_plainly(target, hunks, outcomes, order)
   Patched { items: splice(target, hunks, outcomes, order), outcomes, order }

@@ -72,7 +72,7 @@ pub spec fn is_right_alone<T>(
     :rejected(:out_of_range) => not is_in_range
     :rejected(:no_match) => is_in_range
       and search.has_no_match(target, hunk.pattern(), hunk.expected(), distance, hunk.budget, equal)
-    :rejected(:overlaps(_)) => false
+    :rejected(:overlaps(_)) | :rejected(:already_applied(_)) => false
   }
 }
 

@@ -1,0 +1,56 @@
+// Recognizes the hunks that have already been applied. This comes after each hunk has been located,
+// and before overlaps are settled, so a hunk that's skipped blocks no other.
+
+part of fuzzypatch
+
+// Whether any hunk was found to have moved or changed, or to overlap another. If none has, the
+// target may be the original, even if it has a hunk's result too, and is owed ordinary patching.
+fn has_drifted<T>(hunks: [Hunk<T>], found: [Outcome]) -> Bool {
+  for outcome in found {
+    :applied(place) = outcome else return true
+    if place.offset != 0 or place.errors > 0 { return true }
+  }
+
+  var settled = copy found
+  _ = reject_overlaps(edit settled, sequence_order(hunks, found), hunks)
+  settled.any(outcome => outcome is :rejected(_))
+}
+
+fn reject_already_applied<T: Copy>(
+  edit outcomes: [Outcome],
+  target: [T],
+  hunks: [Hunk<T>],
+  distance: Size,
+  equal: pure fn(T, T) -> Bool,
+) {
+  for i, hunk in hunks {
+    if already_applied_at(outcomes[i], target, hunk, distance, equal) is some(offset) {
+      outcomes[i] = :rejected(:already_applied(offset))
+    }
+  }
+}
+
+// Returns the offset of the hunk's result, if it's already applied. `found` is what `locate` gave.
+fn already_applied_at<T: Copy>(
+  found: Outcome,
+  target: [T],
+  hunk: Hunk<T>,
+  distance: Size,
+  equal: pure fn(T, T) -> Bool,
+) -> Int? {
+  edited = hunk.before + hunk.insert + hunk.after
+  if edited.is_empty() { return none }
+
+  // A copy that's further off than an exact match can't count, so there's no need to look there.
+  exact_offset = if found is :applied(place) and place.errors == 0 { place.offset } else { none }
+  radius = if exact_offset is some(own) { own.abs() } else { distance }
+  expected = hunk.position - hunk.before.size
+  start = try search.nearest_copy(target, edited, expected, radius, equal)
+  offset = start - expected
+
+  // The match and the copy have the same context, so that cancels out of their ends.
+  is_inside_match = exact_offset is some(own)
+    and own <= offset
+    and offset + hunk.insert.size <= own + hunk.remove.size
+  if is_inside_match { none } else { offset }
+}
