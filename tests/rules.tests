@@ -25,7 +25,8 @@ test "with no drift, the result is that of ordinary patching" (original: List<Le
   }
 
   rng.shuffle(edit hunks)
-  patched = fuzzypatch.apply(original, hunks, rng.below(20), model.fits)
+  patched =
+    fuzzypatch.apply(original, hunks, rng.below(20), model.fits, skip_applied: each(false, true))
   expect patched.items == expected
   for i, hunk in hunks {
     end = hunk.position + hunk.remove.size
@@ -66,12 +67,18 @@ test "with no drift, several hunks may start at one position" (original: List<Le
   }
 
   rng.shuffle(edit hunks)
-  patched = fuzzypatch.apply(original, hunks, rng.below(20), model.fits)
+  patched =
+    fuzzypatch.apply(original, hunks, rng.below(20), model.fits, skip_applied: each(false, true))
   expect patched.items == patched_plainly(original, hunks)
   expect patched.order.size == hunks.size
 }
 
-data Scenario { target: List<Letter>, hunks: List<Hunk<Letter>>, distance: Size }
+data Scenario {
+  target: List<Letter>,
+  hunks: List<Hunk<Letter>>,
+  distance: Size,
+  skip_applied: Bool = false,
+}
 
 fn drifted_scenario(seed: u64) -> Scenario {
   var rng = random.new(seed)
@@ -128,6 +135,21 @@ fn long_scenario(seed: u64) -> Scenario {
   }
 }
 
+// Some of the hunks have been applied already, and there may have been other changes since.
+fn replayed_scenario(seed: u64) -> Scenario {
+  var rng = random.new(seed)
+  original = List.filled_by(rng.below(20), _ => Letter.all[rng.below(13) / 4])
+  hunks =
+    List.filled_by(rng.below(6), _ => random_hunk(edit rng, original, rng.below(original.size + 1)))
+  var done = List<Hunk<Letter>>()
+  for hunk in hunks {
+    if rng.below(2) == 0 { done.push(hunk) }
+  }
+
+  target = model.drifted(edit rng, patched_plainly(original, done), rng.below(3))
+  Scenario { target, hunks, distance: rng.below(12), skip_applied: true }
+}
+
 // Gives most of the hunks a removal budget, which is below `bound`.
 fn with_removal_budgets(take scenario: Scenario, bound: Size, seed: u64) -> Scenario {
   var rng = random.new(~seed)
@@ -161,9 +183,50 @@ fn alone(target: [Letter], hunk: Hunk<Letter>, distance: Size) -> Outcome {
 
 fn overlap(a: Placement, b: Placement) -> Bool { a.start < b.end and b.start < a.end }
 
+// The offset of the hunk's result, if the model finds that it's already applied.
+fn already_applied_at(target: [Letter], hunk: Hunk<Letter>, distance: Size) -> Int? {
+  expected = hunk.position - hunk.before.size
+  pattern = hunk.before + hunk.remove + hunk.after
+  edited = hunk.before + hunk.insert + hunk.after
+  if edited.is_empty() { return none }
+
+  start = try model.nearest_copy(target, edited, expected, distance)
+  if model.best_place(target, pattern, expected, distance, hunk.budget) is some((own, 0)) {
+    if (own - expected).abs() < (start - expected).abs() { return none }
+    if own <= start and start + edited.size <= own + pattern.size { return none }
+  }
+
+  start - expected
+}
+
+// Ordinary patching needs each hunk to be just where it says, and clear of the others.
+fn patches_plainly(target: [Letter], hunks: [Hunk<Letter>]) -> Bool {
+  for i, hunk in hunks {
+    pattern = hunk.before + hunk.remove + hunk.after
+    end = hunk.position + hunk.remove.size
+    if model.nearest_copy(target, pattern, hunk.position - hunk.before.size, 0) is none
+        or hunks[..i].any(
+          one => one.position < end and hunk.position < one.position + one.remove.size
+        ) {
+      return false
+    }
+  }
+
+  true
+}
+
 // What the model makes of a whole patch. Each hunk is compared with all those applied ahead of it.
-fn together(target: [Letter], hunks: [Hunk<Letter>], distance: Size) -> List<Outcome> {
-  var outcomes = hunks.map(hunk => alone(target, hunk, distance))
+fn together(scenario: Scenario) -> List<Outcome> {
+  Scenario { target, hunks, distance, skip_applied } = scenario
+  skips = skip_applied and not patches_plainly(target, hunks)
+  var outcomes = hunks.map(hunk => {
+    if skips and already_applied_at(target, hunk, distance) is some(offset) {
+      Outcome.rejected(:already_applied(offset))
+    } else {
+      alone(target, hunk, distance)
+    }
+  })
+
   var placed = List<Placed>(), applied = List<Placed>()
   for index, hunk in hunks {
     :applied(place) = outcomes[index] else continue
@@ -186,9 +249,9 @@ fn together(target: [Letter], hunks: [Hunk<Letter>], distance: Size) -> List<Out
 data Placed { index: Size, place: Placement, in_result: (Int, Int, Int, Int, Int) }
 
 fn expect_model_outcomes(scenario: Scenario) {
-  Scenario { target, hunks, distance } = scenario
-  outcomes = fuzzypatch.apply(target, hunks, distance, model.fits).outcomes
-  expect outcomes == together(target, hunks, distance)
+  Scenario { target, hunks, distance, skip_applied } = scenario
+  outcomes = fuzzypatch.apply(target, hunks, distance, model.fits, skip_applied).outcomes
+  expect outcomes == together(scenario)
   for i, outcome in outcomes {
     :applied(place) = outcome else continue
     expect not outcomes[..i].any(earlier => earlier is :applied(other) and overlap(place, other))
@@ -196,8 +259,8 @@ fn expect_model_outcomes(scenario: Scenario) {
 }
 
 fn expect_just_the_reported_edits(scenario: Scenario) {
-  Scenario { target, hunks, distance } = scenario
-  patched = fuzzypatch.apply(target, hunks, distance, model.fits)
+  Scenario { target, hunks, distance, skip_applied } = scenario
+  patched = fuzzypatch.apply(target, hunks, distance, model.fits, skip_applied)
   var edits = List<(Int, Int, Int, Int, Int)>(), expected = copy target
   for i, outcome in patched.outcomes {
     :applied(place) = outcome else continue
@@ -244,6 +307,14 @@ test "so it is for long hunks that have removal budgets" (seed: u64) {
   expect_model_outcomes(with_removal_budgets(long_scenario(seed), 12, seed))
 }
 
+test "so it is when hunks that are already applied are skipped" (seed: u64) {
+  for scenario in [replayed_scenario(seed), drifted_scenario(seed), crowded_scenario(seed)] {
+    skipping = Scenario { ..with_removal_budgets(scenario, 3, seed), skip_applied: true }
+    expect_model_outcomes(skipping)
+    expect_just_the_reported_edits(skipping)
+  }
+}
+
 test "a hunk can be applied with more errors than a word has bits" {
   errors = each(62, 63, 64, 127)
   var rng = random.new(1)
@@ -261,12 +332,14 @@ test "hunks with any fields at all go where the model puts them" (
   hunks: List<Hunk<Letter>>,
   distance: u8,
 ) {
-  expect_model_outcomes(Scenario { target, hunks, distance })
-  expect_just_the_reported_edits(Scenario { target, hunks, distance })
+  for skip_applied in [false, true] {
+    expect_model_outcomes(Scenario { target, hunks, distance, skip_applied })
+    expect_just_the_reported_edits(Scenario { target, hunks, distance, skip_applied })
+  }
 }
 
 test "a hunk only gives way to one that collides with it and has no more errors" (seed: u64) {
-  Scenario { target, hunks, distance } = crowded_scenario(seed)
+  Scenario { target, hunks, distance, .. } = crowded_scenario(seed)
   outcomes = fuzzypatch.apply(target, hunks, distance, model.fits).outcomes
   for i, outcome in outcomes {
     :rejected(:overlaps(other)) = outcome else continue
@@ -279,7 +352,7 @@ test "a hunk only gives way to one that collides with it and has no more errors"
 
 test "leaving out the rejected hunks makes no difference" (seed: u64) {
   for scenario in [drifted_scenario(seed), with_removal_budgets(crowded_scenario(seed), 3, seed)] {
-    Scenario { target, hunks, distance } = scenario
+    Scenario { target, hunks, distance, .. } = scenario
     patched = fuzzypatch.apply(target, hunks, distance, model.fits)
     applied = patched.order.sorted()
     again = fuzzypatch.apply(target, applied.map(i => hunks[i]), distance, model.fits)
