@@ -117,6 +117,24 @@ test "but it is once another hunk has changed, has moved or overlaps" {
   expect patch("the cat sat down", [down, dog]).0 == "the dog sat down down"
 }
 
+// Applies a patch to the revision that it has already made.
+fn replayed(original: Str, revised: Str, gap: Size = 1) -> Text {
+  hunks = fuzzypatch.make_patch(original.bytes, revised.bytes, same, 16, 4, 0, b => b == ' ', gap)
+  patch(revised, hunks).0
+}
+
+test "a patch that only adds to the end is recognized if the versions have an end marker" {
+  expect replayed("buy milk", "buy milk today") == "buy milk today today"
+  expect replayed("buy milk ¶", "buy milk today ¶") == "buy milk today ¶"
+}
+
+test "an edit in a hunk's context hides its result, unless a gap joins them" {
+  original = "please buy milk and 2 eggs"
+  revised = "please buy 1 milk and 6 eggs"
+  expect replayed(original, revised) == "please buy 1 1 milk and 6 eggs"
+  expect replayed(original, revised, gap: 16) == revised
+}
+
 test "the largest positions and distances don't overflow" {
   largest = 1 << 56
   expect_skipped("buy oat milk", Hunk { ..oat(), position: largest }, 4 - largest, largest)
