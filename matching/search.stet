@@ -2,7 +2,7 @@
 
 import ./bitap
 import ./diagonals
-import ./distance { a_copy_has_no_errors, fewest_errors }
+import ./distance { a_copy_has_no_errors, fewest_errors, no_errors_make_a_copy }
 
 // Each new attempt allows this many times the distance or the errors of the last. So an easy hunk
 // is cheap however generous its limits are, and a hard one costs only a small multiple of one
@@ -89,6 +89,16 @@ pub fn nearest_copy<T>(
   distance: Size,
   equal: pure fn(T, T) -> Bool,
 ) -> Size? {
+  claim never panics
+  claim terminates
+  claim match result {
+    some(start) => is_nearest_copy(start, target, pattern, expected, distance, equal)
+    none => every start in expected - distance..=expected + distance {
+      not is_at(target, pattern, start, equal)
+    }
+  }
+
+  proof exact_matches_are_copies(target, pattern, equal)
   best_match(target, pattern, expected, distance, 0, equal)?.start
 }
 
@@ -213,6 +223,23 @@ pub spec fn is_as_good(
   start <= other
 }
 
+// There's an exact copy at `start`, which is within the distance, and no other is nearer, or as
+// near and earlier.
+pub spec fn is_nearest_copy<T>(
+  start: Int,
+  target: [T],
+  pattern: [T],
+  expected: Int,
+  distance: Int,
+  equal: pure fn(T, T) -> Bool,
+) -> Bool {
+  (start - expected).abs() <= distance
+    and is_at(target, pattern, start, equal)
+    and every other in 0..=target.size {
+      if is_at(target, pattern, other, equal) { is_as_good(start, 0, other, 0, expected) }
+    }
+}
+
 // Every start within the distance has more errors than the limit.
 pub spec fn has_no_match<T>(
   target: [T],
@@ -232,4 +259,16 @@ pub spec fn has_no_match<T>(
 pub spec fn is_at<T>(target: [T], pattern: [T], start: Int, equal: pure fn(T, T) -> Bool) -> Bool {
   0 <= start <= target.size - pattern.size
     and every i, element in pattern { equal(element, target[start + i]) }
+}
+
+pub proof fn exact_matches_are_copies<T>(target: [T], pattern: [T], equal: pure fn(T, T) -> Bool) {
+  claim every start in 0..=target.size {
+    (fewest_errors(pattern, target[start..], equal) == 0) == is_at(target, pattern, start, equal)
+  } by {
+    if is_at(target, pattern, start, equal) {
+      a_copy_has_no_errors(pattern, target[start..], equal)
+    } else if fewest_errors(pattern, target[start..], equal) == 0 {
+      no_errors_make_a_copy(pattern, target[start..][..pattern.size], equal)
+    }
+  }
 }
