@@ -196,7 +196,32 @@ pub fn apply<T: Copy>(
     if outcome is :applied(place) { is_within_limits(place, target, hunks[i], distance, equal) }
   }
 
-  // Each hunk goes to its best place, or is rejected for just the reason that's given.
+  // Just the hunks that are already applied are skipped, and only if the caller asks for that.
+  spec has_no_drift =
+    (every hunk in hunks { is_in_place(target, hunk, equal) }) and are_disjoint(hunks)
+  claim every i, outcome in result.outcomes {
+    if skip_applied and not has_no_drift {
+      is_skipped_if_applied(outcome, target, hunks[i], distance, equal)
+    } else {
+      not outcome.is_skipped()
+    }
+  }
+
+  // Whichever copy counts, no edit is dropped unless its result is there, and none is forced onto
+  // its own result.
+  claim every i, outcome in result.outcomes {
+    if outcome is :rejected(:already_applied(offset)) {
+      search.is_at(target, hunks[i].edited(), hunks[i].expected() + offset, equal)
+    }
+  }
+
+  claim every i, outcome in result.outcomes {
+    if skip_applied {
+      respects_its_result(outcome, target, hunks[i], distance, equal)
+    }
+  }
+
+  // Each other hunk goes to its best place, or is rejected for just the reason that's given.
   claim every i, outcome in result.outcomes {
     if outcome is :rejected(:overlaps(other)) {
       any place: Placement {
@@ -205,14 +230,14 @@ pub fn apply<T: Copy>(
           and is_blocked(place, i, other, hunks, result.outcomes)
       }
     } else {
-      is_right_alone(outcome, target, hunks[i], distance, equal)
+      outcome.is_skipped() or is_right_alone(outcome, target, hunks[i], distance, equal)
     }
   }
 
-  // Whatever counts as best, an intact copy is never passed over, and a hunk never destroys more
-  // than its errors admit to.
+  // Whatever counts as best, an intact copy is only passed over by a hunk that's skipped, and a
+  // hunk never destroys more than its errors admit to.
   claim every i, outcome in result.outcomes {
-    takes_any_intact_copy(outcome, target, hunks[i], distance, equal)
+    (outcome.is_skipped() or takes_any_intact_copy(outcome, target, hunks[i], distance, equal))
       and if outcome is :applied(place) { removes_what_it_meant_to(place, target, hunks[i], equal) }
   }
 
@@ -246,7 +271,7 @@ pub fn apply<T: Copy>(
   claim keeps_the_original_order(result.order, hunks, result.outcomes)
 
   // With no drift, every hunk is applied just where it says, and the result is ordinary patching's.
-  claim if (every hunk in hunks { is_in_place(target, hunk, equal) }) and are_disjoint(hunks) {
+  claim if has_no_drift {
     (every i, outcome in result.outcomes { is_unmoved(outcome, hunks[i]) })
       and is_plain_order(result.order, hunks)
       and identical(result.items, patched_plainly(target, hunks, result.order))
@@ -288,6 +313,11 @@ fn locate<T: Copy>(
   }
 
   claim if is_in_place(target, hunk, equal) { is_unmoved(result, hunk) }
+  claim if result is :applied(place) and place.offset == 0 and place.errors == 0 {
+    is_in_place(target, hunk, equal)
+  } by {
+    search.exact_matches_are_copies(target, hunk.pattern(), equal)
+  }
 
   expected = hunk.position - hunk.before.size
   if search.window(target.size, expected, distance) is none { return :rejected(:out_of_range) }

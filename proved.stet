@@ -8,8 +8,9 @@ pub fn apply_with_any_relation(
   hunks: [Hunk<Int>],
   distance: Size,
   relation: Set<(Int, Int)>,
+  skip_applied: Bool,
 ) -> Patched<Int> {
-  fuzzypatch.apply(target, hunks, distance, (a, b) => relation.has((a, b)))
+  fuzzypatch.apply(target, hunks, distance, (a, b) => relation.has((a, b)), skip_applied)
 }
 
 // The same for elements that own memory, such as a file's lines.
@@ -18,8 +19,9 @@ pub fn apply_to_lines(
   hunks: [Hunk<Text>],
   distance: Size,
   relation: Set<(Text, Text)>,
+  skip_applied: Bool,
 ) -> Patched<Text> {
-  fuzzypatch.apply(target, hunks, distance, (a, b) => relation.has((a, b)))
+  fuzzypatch.apply(target, hunks, distance, (a, b) => relation.has((a, b)), skip_applied)
 }
 
 // A hunk that's made from an edit makes just that edit to the original, whatever its context and
@@ -33,12 +35,13 @@ pub fn edit_by_patching(
   budget: Size,
   removal_budget: Size?,
   distance: Size,
+  skip_applied: Bool,
 ) -> List<Int> {
   require start <= end <= original.size
   claim result == original[..start] + insert + original[end..]
 
   hunk = Hunk.from_edit(original, start, end, insert, context, budget, removal_budget)
-  fuzzypatch.apply(original, [hunk], distance, (a, b) => a == b).items
+  fuzzypatch.apply(original, [hunk], distance, (a, b) => a == b, skip_applied).items
 }
 
 pub data Settings {
@@ -48,6 +51,7 @@ pub data Settings {
   gap: Size,
   growth: Growth?,
   distance: Size,
+  skip_applied: Bool,
 }
 
 // Making a patch is proved for any relation too, and for any set of separators.
@@ -97,11 +101,11 @@ fn round_trip<T: Copy>(
     }
   }
 
-  Settings { context, budget, removal_budget, gap, growth, distance } = settings
+  Settings { context, budget, removal_budget, gap, growth, distance, skip_applied } = settings
   hunks = fuzzypatch.make_patch(
     original, revised, equal, context, budget, removal_budget, is_separator, gap, growth,
   )
-  patched = fuzzypatch.apply(original, hunks, distance, equal)
+  patched = fuzzypatch.apply(original, hunks, distance, equal, skip_applied)
   prove if every element in original { equal(element, element) } {
     is_like(patched.items, revised, equal)
   } by {

@@ -6,6 +6,11 @@ part of fuzzypatch
 pub spec fn Hunk.pattern(self) -> [T] { @before + @remove + @after }
 pub spec fn Hunk.expected(self) -> Int { @position - @before.size }
 
+// The hunk's result, which is what it leaves in place of its pattern.
+pub spec fn Hunk.edited(self) -> [T] { @before + @insert + @after }
+
+pub spec fn Outcome.is_skipped(self) -> Bool { self is :rejected(:already_applied(_)) }
+
 spec fn Hunk.pieces(self) -> Pieces<T> {
   Pieces<T> { before: @before, remove: @remove, after: @after }
 }
@@ -55,7 +60,7 @@ pub spec fn is_over_removal_budget<T>(
     and edit_distance(hunk.remove, target[place.start..place.end], equal) > limit
 }
 
-// This is the outcome of a hunk that has the target to itself.
+// This is the outcome of a hunk that has the target to itself, and isn't skipped.
 pub spec fn is_right_alone<T>(
   outcome: Outcome,
   target: [T],
@@ -73,6 +78,70 @@ pub spec fn is_right_alone<T>(
     :rejected(:no_match) => is_in_range
       and search.has_no_match(target, hunk.pattern(), hunk.expected(), distance, hunk.budget, equal)
     :rejected(:overlaps(_)) | :rejected(:already_applied(_)) => false
+  }
+}
+
+// The nearest copy of the hunk's result is at this offset. If the hunk's own best match has no
+// errors, it's no nearer than that copy and doesn't contain it.
+pub spec fn is_already_applied<T>(
+  offset: Int,
+  target: [T],
+  hunk: Hunk<T>,
+  distance: Size,
+  equal: pure fn(T, T) -> Bool,
+) -> Bool {
+  start = hunk.expected() + offset
+  hunk.edited().size > 0
+    and search.is_nearest_copy(start, target, hunk.edited(), hunk.expected(), distance, equal)
+    and every own in 0..=target.size {
+      if search.is_best(own, 0, target, hunk.pattern(), hunk.expected(), distance, equal) {
+        (own - hunk.expected()).abs() >= offset.abs()
+          and not (own <= start and start + hunk.edited().size <= own + hunk.pattern().size)
+      }
+    }
+}
+
+// The hunk is skipped, with the right offset, just if it's already applied.
+pub spec fn is_skipped_if_applied<T>(
+  outcome: Outcome,
+  target: [T],
+  hunk: Hunk<T>,
+  distance: Size,
+  equal: pure fn(T, T) -> Bool,
+) -> Bool {
+  if outcome is :rejected(:already_applied(offset)) {
+    is_already_applied(offset, target, hunk, distance, equal)
+  } else {
+    is_still_to_apply(target, hunk, distance, equal)
+  }
+}
+
+pub spec fn is_still_to_apply<T>(
+  target: [T],
+  hunk: Hunk<T>,
+  distance: Size,
+  equal: pure fn(T, T) -> Bool,
+) -> Bool {
+  every offset in -distance..=distance {
+    not is_already_applied(offset, target, hunk, distance, equal)
+  }
+}
+
+// If the hunk's result is anywhere within the distance, the hunk isn't applied with errors, and
+// isn't reported as a conflict or as having no place.
+pub spec fn respects_its_result<T>(
+  outcome: Outcome,
+  target: [T],
+  hunk: Hunk<T>,
+  distance: Size,
+  equal: pure fn(T, T) -> Bool,
+) -> Bool {
+  every start in hunk.expected() - distance..=hunk.expected() + distance {
+    if hunk.edited().size > 0 and search.is_at(target, hunk.edited(), start, equal) {
+      outcome.is_skipped()
+        or (outcome is :applied(place) and place.errors == 0)
+        or outcome is :rejected(:overlaps(_))
+    }
   }
 }
 

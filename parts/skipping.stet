@@ -6,6 +6,18 @@ part of fuzzypatch
 // Whether any hunk was found to have moved or changed, or to overlap another. If none has, the
 // target may be the original, even if it has a hunk's result too, and is owed ordinary patching.
 fn has_drifted<T>(hunks: [Hunk<T>], found: [Outcome]) -> Bool {
+  proved require found.size == hunks.size
+  proved require every i, outcome in found {
+    if outcome is :applied(place) and place.offset == 0 and place.errors == 0 {
+      is_unmoved(outcome, hunks[i])
+    }
+  }
+
+  claim never panics
+  claim terminates
+  claim result
+    != ((every i, outcome in found { is_unmoved(outcome, hunks[i]) }) and are_disjoint(hunks))
+
   for outcome in found {
     :applied(place) = outcome else return true
     if place.offset != 0 or place.errors > 0 { return true }
@@ -23,6 +35,20 @@ fn reject_already_applied<T: Copy>(
   distance: Size,
   equal: pure fn(T, T) -> Bool,
 ) {
+  proved require outcomes.size == hunks.size
+  proved require every i, outcome in outcomes {
+    is_right_alone(outcome, target, hunks[i], distance, equal)
+  }
+
+  claim never panics
+  claim terminates
+  claim outcomes.size == old outcomes.size
+  claim every i, outcome in outcomes {
+    (outcome == (old outcomes)[i] or outcome.is_skipped())
+      and is_skipped_if_applied(outcome, target, hunks[i], distance, equal)
+      and respects_its_result(outcome, target, hunks[i], distance, equal)
+  }
+
   for i, hunk in hunks {
     if already_applied_at(outcomes[i], target, hunk, distance, equal) is some(offset) {
       outcomes[i] = :rejected(:already_applied(offset))
@@ -38,6 +64,15 @@ fn already_applied_at<T: Copy>(
   distance: Size,
   equal: pure fn(T, T) -> Bool,
 ) -> Int? {
+  proved require is_right_alone(found, target, hunk, distance, equal)
+  claim never panics
+  claim terminates
+  claim match result {
+    some(offset) => is_already_applied(offset, target, hunk, distance, equal)
+    none => is_still_to_apply(target, hunk, distance, equal)
+      and respects_its_result(found, target, hunk, distance, equal)
+  }
+
   edited = hunk.before + hunk.insert + hunk.after
   if edited.is_empty() { return none }
 
