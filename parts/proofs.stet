@@ -108,6 +108,7 @@ proof fn first_is_the_blocker<T>(
   claim outcomes[index] is :applied(place)
     and is_blocked(place, index, order[first], hunks, outcomes)
 
+  // The kept edit had an earlier turn, so it has fewer errors, or has as many and comes first.
   :applied(place) = outcomes[index] else return
   :applied(kept) = outcomes[order[first]] else return
   prove is_in_the_way(kept, order[first], place, index, hunks)
