@@ -351,11 +351,15 @@ test "a hunk only gives way to one that collides with it and has no more errors"
 }
 
 test "leaving out the rejected hunks makes no difference" (seed: u64) {
-  for scenario in [drifted_scenario(seed), with_removal_budgets(crowded_scenario(seed), 3, seed)] {
-    Scenario { target, hunks, distance, .. } = scenario
-    patched = fuzzypatch.apply(target, hunks, distance, model.fits)
+  for scenario in [
+    drifted_scenario(seed),
+    with_removal_budgets(crowded_scenario(seed), 3, seed),
+    replayed_scenario(seed),
+  ] {
+    Scenario { target, hunks, distance, skip_applied } = scenario
+    patched = fuzzypatch.apply(target, hunks, distance, model.fits, skip_applied)
     applied = patched.order.sorted()
-    again = fuzzypatch.apply(target, applied.map(i => hunks[i]), distance, model.fits)
+    again = fuzzypatch.apply(target, applied.map(i => hunks[i]), distance, model.fits, skip_applied)
     expect again.items == patched.items
     expect again.outcomes == applied.map(i => patched.outcomes[i])
   }
