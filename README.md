@@ -71,6 +71,27 @@ Errors count the same in `remove` as in the context, so a hunk that changes "100
 
 `equal` is given an element of a hunk and then one of the target. It needn't be symmetric or transitive, so it can have wildcards.
 
+## Skipping hunks that are already applied
+If a patch may arrive twice, or someone else may have made the same change, pass `skip_applied: true`. It's off unless you ask for it. It doesn't catch every replay, so see its limits below.
+
+```stet
+import scope/fuzzypatch { Hunk }
+
+fn main() {
+  oat = Hunk.from_edit("buy milk".bytes, 4, 4, "oat ".bytes, context: 4, budget: 4)
+  latest = "Go buy oat milk".bytes
+  patched = fuzzypatch.apply(latest, [oat], 50, (a, b) => a == b, skip_applied: true)
+
+  Console.print(patched.items.utf8_lossy())  // Go buy oat milk
+  Console.print("{patched.outcomes[0]}")     // rejected: already applied at offset 3
+}
+```
+
+A hunk's result is its `before`, `insert` and `after` together. It's already applied if an exact copy of that starts within `distance` of where its context is expected, whatever its budgets. The nearest copy counts, and the earlier on a tie. `equal` is given the result's element first. A hunk is handled as usual in these cases, though:
+- Its result is empty.
+- Its own best match has no errors, and is nearer than that copy or contains all of it.
+- There's no drift, which means that every hunk of the patch matches exactly at its position and no two edits overlap. That always gives ordinary patching's result.
+
 ## Results
 `apply` returns the patched `items`, one of these `outcomes` for each hunk, and the `order` in which the applied hunks' edits appear.
 
@@ -81,15 +102,23 @@ Errors count the same in `remove` as in the context, so a hunk that changes "100
 | `:rejected(:out_of_range)` | No place in the target is within the distance, as when it has become much shorter. |
 | `:rejected(:conflict(place))` | `target[place.start..place.end]` differs from `remove` by more than the removal budget. `place` is what the hunk would have had if applied, so you can show both versions. |
 | `:rejected(:overlaps(i))` | Its edit collides with that of hunk `i`, which was applied ahead of it. If several were, `i` is the one whose edit comes first in the result. Hunks may share context. |
+| `:rejected(:already_applied(offset))` | Only with `skip_applied`. A copy of its result starts `offset` elements later than its context was expected. |
 
-Conflicts are found first. Overlaps are then settled by taking the hunks with the fewest errors first, and those with equal errors in the order of their edits. A rejected hunk blocks no other, and isn't moved to its second-best place.
+Conflicts, and hunks that are already applied, are found first. Overlaps are then settled by taking the hunks with the fewest errors first, and those with equal errors in the order of their edits. A rejected hunk blocks no other, and isn't moved to its second-best place.
 
 ## Limits
 - Elements that drift in beside a removal are kept, and are no conflict. So "100" to "200" makes "pay $100 now" into "pay $200 now", and "pay 1000 now" into "pay 2000 now", even with a removal budget of 0.
 - With no context on one side, a changed element at that edge may be left. So "cat" to "dog" makes "the cab" into "the dogb". With a removal budget of 0, that's a conflict.
 - Neighboring edits can change places when what's between them has drifted, and both count as applied.
-- Applying a patch twice can repeat its insertions.
+- Applying a patch twice can repeat its edits. `skip_applied` prevents most of that.
 - The fewest changes aren't always the ones that were made. A rewritten passage keeps whatever happens to match, and so can a long cut or paste that has another change near it. That makes many small hunks, which a gap joins.
+
+`skip_applied` has limits of its own. A hunk that it doesn't recognize is handled as usual, and may be applied again.
+- A result that has since been changed isn't recognized, even if only its context has. The hunk above makes "buy oat silk" into "buy oat oat silk".
+- That includes a change by another hunk of the same patch. A `gap` as large as the context joins such hunks. With growth, that's the largest context.
+- A result that has moved beyond the distance isn't recognized, so allow for all that the patch's earlier hunks insert or remove.
+- A replay isn't recognized if it shows no drift. So a patch that only adds " today" to the end of "buy milk" adds it again. To avoid that, end both versions and the target with a marker that's found nowhere else, and is a unit of its own.
+- In repetitive data, a look-alike of the result can get a hunk skipped that was never applied. Enough context makes that rare.
 
 ## Cost
 ### Making a patch
@@ -115,6 +144,7 @@ A hunk can be any length. Bitap searches for those of up to 64 elements, and for
 - Checking a removal budget takes at most length × that budget, and nothing if the hunk's errors are within it.
 - Ordering n hunks and settling their overlaps takes about n log n, whatever their errors and however they're listed.
 - Beyond the result and a few numbers for each hunk, memory follows a hunk's length and errors, and not the distance.
+- `skip_applied` adds one exact search for each hunk's result, after the hunk has been placed as usual. That takes about 2 × distance + the result's length, or up to their product in very repetitive data, and memory for one result. If the hunk has an exact match, the search goes no further than that. Without the option, none of this is done.
 
 These rough times are from test/large.stet, on 10 million bases and one core.
 
@@ -122,6 +152,8 @@ These rough times are from test/large.stet, on 10 million bases and one core.
 |-|-|
 | 100,000 hunks of 41 bases, with no drift | 0.03 s |
 | The same, each moved by 300 and with one error, at a distance of 500 | 2.5 s |
+| The same, with `skip_applied` | About 1.5 times as long |
+| 100,000 hunks that are all skipped, each moved by 300, at a distance of 500 | 5 s |
 | One hunk, searched for everywhere with a budget of 4 | 0.3 s |
 | One hunk of a million bases, with 50 errors | 1 s |
 | One hunk of 50,000 bases, rejected with a budget of 12,500 | 1.5 s |
@@ -133,18 +165,21 @@ These hold for every call of `apply`, with hunks of any length. Errors are count
 - **It replaces the right stretch.** Of the ways to line it up there with those errors, it takes the one that removes least, and then the latest. The stretch's size differs from that of `remove` by no more than the errors, and with no errors it's just those elements.
 - **No applied hunk is over its removal budget,** so with 0 it removes just the elements that it names.
 - **A rejection's reason is true.** `:out_of_range` means that no place in the target is within the distance, and `:no_match` that some are, and all of them are over the budget. `:conflict(place)` gives the hunk's best place and stretch, which is over its removal budget. `:overlaps(i)` means that the hunk has no conflict, and that hunk `i` was applied, collides with this hunk's edit at its best place, and has fewer errors, or has as many and comes first. Of all such hunks, it's the first in the result.
+- **A hunk is only reported as already applied if its result is exactly there,** at the reported offset.
+- **With `skip_applied`, just the hunks that the rules above name are skipped,** each at its nearest copy. Without it, none is.
+- **With `skip_applied`, a hunk is never forced onto its own result.** If that's within the distance and isn't empty, the hunk isn't applied with errors, and isn't a conflict or unmatched.
 - **A hunk never gives way to one that matches worse.**
 - **Only a real change is a conflict.** A hunk never has one if its stretch is just the elements that it removes, if it only inserts, or if it has no removal budget.
-- **An intact copy within the distance is never passed over.** The hunk is applied with no errors, unless another is in its way. That needn't be the copy that you meant, if there are several.
+- **An intact copy within the distance is never passed over,** unless the hunk is skipped as already applied. Otherwise it's applied with no errors, unless another is in its way. That needn't be the copy that you meant, if there are several.
 - **The stretches that applied hunks replace never overlap.**
 - **Nothing else changes.** The result is the target with each applied hunk's insertion in place of its reported stretch, so a rejected hunk changes nothing. Edits that start at one place go shortest first, then in the order that they had in the original, and then in the patch's order.
-- **With no drift, the result is ordinary patching's.** If every hunk matches exactly at its position and no two edits overlap, all are applied there, with no offset and no errors. Insertions at one position keep the patch's order, ahead of a removal there.
+- **With no drift, the result is ordinary patching's.** If every hunk matches exactly at its position and no two edits overlap, all are applied there, with no offset and no errors, with or without `skip_applied`. Insertions at one position keep the patch's order, ahead of a removal there.
 - **It ends, and doesn't panic,** unless it runs out of memory.
 
 `Hunk.from_edit` is proved to take the context and the budgets that you ask for, and to make a hunk that gives just that edit when it's applied to the original with `==`. It checks at run time that `start..end` is inside the original, and panics if it isn't.
 
 These hold for every call of `make_patch`. Their terms are in parts/making.stet and comparing/.
-- **The patch turns the old version into the new,** so long as each element equals itself. Applied to the old version at any distance, every hunk goes in with no offset and no errors. Each element of the result is the new version's, or a kept one that's equal to it.
+- **The patch turns the old version into the new,** so long as each element equals itself. Applied to the old version at any distance, with or without `skip_applied`, every hunk goes in with no offset and no errors. Each element of the result is the new version's, or a kept one that's equal to it.
 - **Before joining, no way changes fewer units.** Something is kept between any two edits, and one that only inserts or only removes can't go any later.
 - **No hunk splits a word,** in either version.
 - **Edits are joined just where they're within the gap,** and the hunks are in order of position.
@@ -167,4 +202,4 @@ These hold for every call of `make_patch`. Their terms are in parts/making.stet 
 - That making a patch agrees with its own slow model (tests/diff_model.tests), and that large versions finish in good time (test/making.stet). Its memory was only measured by hand.
 - That passages which are cut or pasted far from other changes stay whole, where that's a tie.
 - An outcome's text.
-- That a program which uses the package can be released, and that the example above prints what it says (test/user.sh).
+- That a program which uses the package can be released, and that the examples above print what they say (test/user.sh).

@@ -5,7 +5,7 @@ import tasks
 
 data WrongResult { name: Text }
 
-// This is over ten times what the slowest job should take.
+// This is over five times what the slowest job should take.
 const time_limit = 30s
 
 fn random_bases(seed: u64, size: Size) -> List<u8> {

@@ -38,9 +38,18 @@ stet release
 test "$(out/main)" = "zero ONE new 2 three: applied at offset 1 with 1 error
 Two to 2"
 
-# The example that README.md opens with.
-awk '/^```stet/ { inside = 1; next } inside && /^```/ { exit } inside' "$package/README.md" >src/main.stet
-stet release
+# Releases the nth example in README.md.
+release_example() {
+  awk -v n="$1" '/^```stet/ { inside = (++seen == n); next } inside && /^```/ { exit } inside' \
+    "$package/README.md" >src/main.stet
+  stet release
+}
+
+release_example 1
 test "$(out/main)" = "and then the dog sits on the red mat
 moved by 9
 moved by 9"
+
+release_example 2
+test "$(out/main)" = "Go buy oat milk
+rejected: already applied at offset 3"
