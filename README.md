@@ -152,8 +152,8 @@ These rough times are from test/large.stet, on 10 million bases and one core.
 |-|-|
 | 100,000 hunks of 41 bases, with no drift | 0.03 s |
 | The same, each moved by 300 and with one error, at a distance of 500 | 2.5 s |
-| A tenth of those hunks, with `skip_applied` | 0.4 s |
-| 10,000 hunks that are all skipped, each moved by 300, at a distance of 500 | 0.4 s |
+| A tenth of those hunks, with `skip_applied` | 0.5 s |
+| 10,000 hunks that are all skipped, each moved by 300, at a distance of 500 | 0.5 s |
 | One hunk, searched for everywhere with a budget of 4 | 0.3 s |
 | One hunk of a million bases, with 50 errors | 1 s |
 | One hunk of 50,000 bases, rejected with a budget of 12,500 | 1.5 s |

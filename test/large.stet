@@ -191,6 +191,7 @@ fn moved_padding() {
 fn main() {
   original = random_bases(1, 10_000_000)
   many_hunks(original)
+  nothing_to_skip(original)
   replays(original)
   rival_pairs(original)
   pile_of_rivals(original)
