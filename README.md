@@ -146,7 +146,7 @@ A hunk can be any length. Bitap searches for those of up to 64 elements, and for
 - Beyond the result and a few numbers for each hunk, memory follows a hunk's length and errors, and not the distance.
 - `skip_applied` adds one exact search for each hunk's result, after the hunk has been placed as usual. That takes about 2 × distance + the result's length, or up to their product in very repetitive data, and memory for one result. If the hunk has an exact match, the search goes no further than that. Without the option, none of this is done.
 
-These rough times are from test/large.stet, on 10 million bases and one core.
+These rough times are from test/large.stet and test/skipping.stet, on 10 million bases and one core.
 
 | Job | Time |
 |-|-|
@@ -198,7 +198,7 @@ These hold for every call of `make_patch`. Their terms are in parts/making.stet 
 - That the definitions mean what they should. The code that's proved to meet them is also compared with a slow model, which shares nothing with them (tests/model.tests), on hunks up to three words long.
 - That leaving the rejected hunks out of a patch gives the same outcomes for the others.
 - That it makes no difference how hunks that edit different stretches are listed.
-- That a hunk takes not much longer than a plain table of edit distances would (test/cost.stet), and that large inputs finish in good time, including a million hunks that collide (test/large.stet).
+- That a hunk takes not much longer than a plain table of edit distances would (test/cost.stet), and that large inputs finish in good time, including a million hunks that collide (test/large.stet) and replays (test/skipping.stet).
 - That making a patch agrees with its own slow model (tests/diff_model.tests), and that large versions finish in good time (test/making.stet). Its memory was only measured by hand.
 - That passages which are cut or pasted far from other changes stay whole, where that's a tie.
 - An outcome's text.

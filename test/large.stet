@@ -13,25 +13,14 @@ fn random_bases(seed: u64, size: Size) -> List<u8> {
   List.filled_by(size, _ => "ACGT".bytes[rng.below(4)])
 }
 
-fn check(
-  name: Str,
-  target: [u8],
-  hunks: [Hunk<u8>],
-  distance: Size,
-  expected: [u8],
-  skip_applied: Bool = false,
-) {
+fn check(name: Str, target: [u8], hunks: [Hunk<u8>], distance: Size, expected: [u8]) {
   started = Clock.monotonic()
   patched = tasks.isolated(limits: tasks.Limits { cpu: :total(time_limit) }, () => {
-    fuzzypatch.apply(target, hunks, distance, (a, b) => a == b, skip_applied)
+    fuzzypatch.apply(target, hunks, distance, (a, b) => a == b)
   })
 
   Console.print("{name}: {(Clock.monotonic() - started).ms()} ms")
   if patched.items != expected { fail WrongResult { name } }
-}
-
-fn check_skipping(name: Str, target: [u8], hunks: [Hunk<u8>], distance: Size, expected: [u8]) {
-  check("{name}, with skip_applied", target, hunks, distance, expected, skip_applied: true)
 }
 
 // Changes the bases at `first` and at every `step` after it.
@@ -60,56 +49,6 @@ fn many_hunks(original: [u8]) {
     500,
     overwritten(mutated, 350, 100, 'x'),
   )
-
-  check_skipping(
-    "100,000 hunks, no drift",
-    original,
-    hunks,
-    500,
-    overwritten(original, 50, 100, 'x'),
-  )
-}
-
-fn nothing_to_skip(original: [u8]) {
-  var hunks = List<Hunk<u8>>()
-  for at in 50..original.size by 1000 {
-    hunks.push(Hunk.from_edit(original, at, at + 1, "x".bytes, 20, 3))
-  }
-
-  shifted = random_bases(2, 300) + original
-  mutated = overwritten(shifted, 345, 1000, '-')
-  check_skipping(
-    "10,000 hunks, moved and mutated",
-    mutated,
-    hunks,
-    500,
-    overwritten(mutated, 350, 1000, 'x'),
-  )
-
-  // Looking for each hunk's result in the whole of this distance would run out of time.
-  check_skipping(
-    "10,000 hunks, moved by 300",
-    shifted,
-    hunks,
-    shifted.size,
-    overwritten(shifted, 350, 1000, 'x'),
-  )
-}
-
-// Without skipping, each of these edits would be made again.
-fn replays(original: [u8]) {
-  var hunks = List<Hunk<u8>>()
-  for at in 50..original.size by 2000 {
-    hunks.push(Hunk.from_edit(original, at, at, "x".bytes, 20, 3))
-    hunks.push(Hunk.from_edit(original, at + 100, at + 101, [], 20, 3))
-  }
-
-  once = random_bases(2, 300) + fuzzypatch.apply(original, hunks, 0, (a, b) => a == b).items
-  check_skipping("10,000 hunks, replayed and moved by 300", once, hunks, 500, once)
-
-  paste = Hunk.from_edit(original, 1000, 1000, random_bases(7, 1_000_000), 20, 20)
-  pasted = original[77..1000] + paste.insert + original[1000..]
-  check_skipping("a paste of a million, replayed", pasted, [paste], 1000, pasted)
 }
 
 // Its context ends in elements that match nothing, so it has just that many errors where it is.
@@ -191,8 +130,6 @@ fn moved_padding() {
 fn main() {
   original = random_bases(1, 10_000_000)
   many_hunks(original)
-  nothing_to_skip(original)
-  replays(original)
   rival_pairs(original)
   pile_of_rivals(original)
   wide_search(original)
