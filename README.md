@@ -164,13 +164,17 @@ These hold for every call of `apply`, with hunks of any length. Errors are count
 - **An applied hunk is at its best place.** That's within the search distance and the budget. No place within the distance has fewer errors, and of those that tie it's the nearest, and then the earliest. Its reported errors are exactly the fewest there.
 - **It replaces the right stretch.** Of the ways to line it up there with those errors, it takes the one that removes least, and then the latest. The stretch's size differs from that of `remove` by no more than the errors, and with no errors it's just those elements.
 - **No applied hunk is over its removal budget,** so with 0 it removes just the elements that it names.
-- **A rejection's reason is true.** `:out_of_range` means that no place in the target is within the distance, and `:no_match` that some are, and all of them are over the budget. `:conflict(place)` gives the hunk's best place and stretch, which is over its removal budget. `:overlaps(i)` means that the hunk has no conflict, and that hunk `i` was applied, collides with this hunk's edit at its best place, and has fewer errors, or has as many and comes first. Of all such hunks, it's the first in the result.
-- **A hunk is only reported as already applied if its result is exactly there,** at the reported offset.
-- **With `skip_applied`, just the hunks that the rules above name are skipped,** each at its nearest copy. Without it, none is.
-- **With `skip_applied`, a hunk is never forced onto its own result.** If that's within the distance and isn't empty, the hunk isn't applied with errors, and isn't a conflict or unmatched.
+- **A rejection's reason is true.**
+  - `:out_of_range` means that no place in the target is within the distance.
+  - `:no_match` means that some places are, and all of them are over the budget.
+  - `:conflict(place)` gives the hunk's best place and stretch, which is over its removal budget.
+  - `:overlaps(i)` means that the hunk has no conflict, but at its best place its edit collides with that of hunk `i`. That hunk was applied, and has fewer errors, or has as many and comes first. Of all such hunks, it's the first in the result.
+- **A hunk is only reported as already applied if its result is exactly there,** at the reported offset. That doesn't show that anyone made the edit. If a hunk removes the end of a note, its result is just the context before it. So it can be skipped when someone has reworded that ending, which then stays.
+- **With `skip_applied`, a hunk is skipped just when [the rules for skipping](#skipping-hunks-that-are-already-applied) say so,** and is reported at the nearest copy of its result. Without the option, none is skipped.
+- **With `skip_applied`, a hunk whose result is within the distance is skipped, unless the hunk itself still matches exactly** or its result is empty. One that still matches can be applied a second time, even with an end marker, so a replay isn't proved harmless.
 - **A hunk never gives way to one that matches worse.**
 - **Only a real change is a conflict.** A hunk never has one if its stretch is just the elements that it removes, if it only inserts, or if it has no removal budget.
-- **An intact copy within the distance is never passed over,** unless the hunk is skipped as already applied. Otherwise it's applied with no errors, unless another is in its way. That needn't be the copy that you meant, if there are several.
+- **An exact match within the distance is never passed over.** The hunk is applied with no errors, unless it's skipped as already applied or another hunk is in its way. If there are several exact matches, it may not take the one that you meant.
 - **The stretches that applied hunks replace never overlap.**
 - **Nothing else changes.** The result is the target with each applied hunk's insertion in place of its reported stretch, so a rejected hunk changes nothing. Edits that start at one place go shortest first, then in the order that they had in the original, and then in the patch's order.
 - **With no drift, the result is ordinary patching's.** If every hunk matches exactly at its position and no two edits overlap, all are applied there, with no offset and no errors, with or without `skip_applied`. Insertions at one position keep the patch's order, ahead of a removal there.
@@ -180,8 +184,8 @@ These hold for every call of `apply`, with hunks of any length. Errors are count
 
 These hold for every call of `make_patch`. Their terms are in parts/making.stet and comparing/.
 - **The patch turns the old version into the new,** so long as each element equals itself. Applied to the old version at any distance, with or without `skip_applied`, every hunk goes in with no offset and no errors. Each element of the result is the new version's, or a kept one that's equal to it.
-- **Before joining, no way changes fewer units.** Something is kept between any two edits, and one that only inserts or only removes can't go any later.
-- **No hunk splits a word,** in either version.
+- **The edits remove and insert the fewest units,** counted before a gap joins any. Something is kept between any two edits, and one that only inserts or only removes can't go any later.
+- **No hunk splits a word,** in either version. `apply` knows nothing of words, so it can still edit part of one in a target that has changed.
 - **Edits are joined just where they're within the gap,** and the hunks are in order of position.
 - **A hunk's position, context and removal come from the old version,** and its insertion from the new.
 - **Its context is the size that you asked for,** or with growth, the smallest from there up that has no rival, or else the largest.
