@@ -244,6 +244,13 @@ pub fn apply<T: Copy>(
   // A removal budget of 0 overwrites nobody's change, and only a real change is a conflict.
   claim every i, outcome in result.outcomes { respects_changes(outcome, target, hunks[i], equal) }
 
+  // With that budget, an insertion that has context only goes beside one of its own neighbors.
+  claim every i, outcome in result.outcomes {
+    if outcome is :applied(place) and hunks[i].removal_budget == 0 {
+      not has_lost_its_neighbors(place, target, hunks[i], equal)
+    }
+  }
+
   // A hunk never gives way to one that matches worse.
   claim every i, outcome in result.outcomes {
     if outcome is :rejected(:overlaps(other)) {

@@ -60,6 +60,22 @@ pub spec fn is_over_removal_budget<T>(
     and edit_distance(hunk.remove, target[place.start..place.end], equal) > limit
 }
 
+// The hunk only inserts and has some context, but neither the last of its before nor the first of
+// its after is beside this place.
+pub spec fn has_lost_its_neighbors<T>(
+  place: Placement,
+  target: [T],
+  hunk: Hunk<T>,
+  equal: pure fn(T, T) -> Bool,
+) -> Bool {
+  keeps_left = hunk.before.size > 0
+    and 0 < place.start <= target.size
+    and equal(hunk.before[hunk.before.size - 1], target[place.start - 1])
+  keeps_right =
+    hunk.after.size > 0 and place.end < target.size and equal(hunk.after[0], target[place.end])
+  hunk.remove.is_empty() and hunk.pattern().size > 0 and not keeps_left and not keeps_right
+}
+
 // This is the outcome of a hunk that has the target to itself, and isn't skipped.
 pub spec fn is_right_alone<T>(
   outcome: Outcome,
