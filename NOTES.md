@@ -12,7 +12,7 @@
 6. Nothing changes but what the applied hunks report, so a rejected hunk changes nothing.
 7. A hunk is only rejected as an overlap by an applied hunk that collides with it and has no more errors.
 8. A patch of 100,000 hunks takes about as long as placing and sorting its hunks does, whatever their errors and however they're listed.
-9. No applied hunk is over its removal budget, so with 0 it removes just the elements that it names. Every conflict is over it.
+9. No applied hunk is over its removal budget, so with 0 it removes just the elements that it names. With 0, an insertion that has context is only applied beside one of its own neighbors. Nothing else is a conflict.
 10. If I make a patch from two versions and apply it to the old one, at any distance, every hunk is applied with no offset and no errors, and I get the new version, so long as each element equals itself. Kept elements outside the hunks stay as the old version had them.
 11. Before edits are joined, no way changes fewer units, and no edit splits a word.
 12. At worst, finding the edits takes time in proportion to the versions' length times the number of elements changed, and memory in proportion to their length alone.
@@ -23,7 +23,8 @@
 - One hunk's offset doesn't move the search for the next, as it does in GNU patch. So one stray hunk can't drag others after it.
 - Of two matches that are equally good and equally near, the earlier one wins.
 - If a match can be aligned in several ways with the fewest errors, the edit takes the one that removes least, and then the latest. So elements that drifted in beside the removed ones are kept, those among them are removed, and an insertion goes after any that drifted in at its place.
-- A hunk is placed and lined up without regard to its removal budget. If it's then over that budget, it's a conflict, and takes no part in settling overlaps. A hunk that has no removal budget, or only inserts, never has a conflict.
+- A hunk is placed and lined up without regard to its removal budget. If it's then a conflict, it takes no part in settling overlaps.
+- A hunk that removes nothing counts as an insertion, even if it inserts nothing. A side on which it has no context is never a neighbor that it keeps, even at the target's end.
 - An insertion may touch either end of another hunk's removal, but overlaps it if it falls inside.
 - Edits that start at one place go shortest first, so insertions there come ahead of a removal. Edits of the very same stretch go in the order that they had in the original (by position, and then shortest first), and then in the patch's order.
 - A hunk whose elements have already been removed is still applied if that's within its budget and any removal budget, and its insertion is made, unless it's skipped as already applied.

@@ -67,7 +67,9 @@ If you already know an edit, make its hunk with `Hunk.from_edit`, or write out i
 
 A hunk goes where it has the fewest errors, within `distance` elements of where it's expected, and to the nearest such place on a tie. The distance is measured to the start of its context, so its errors can carry the edit itself that much further. Repetitive data can still attract it to the wrong one, so give it enough context, and a budget well below its length.
 
-Errors count the same in `remove` as in the context, so a hunk that changes "100" to "200" can overwrite someone else's "900". To prevent that, give it `removal_budget: 0`. It's placed and lined up just the same, and is then rejected as a conflict if it's over that budget. A hunk without one never has a conflict, and nor does one that only inserts.
+Errors count the same in `remove` as in the context, so a hunk that changes "100" to "200" can overwrite someone else's "900". To prevent that, give it `removal_budget: 0`. It's placed and lined up just the same, and is then rejected as a conflict if it's over that budget. A hunk without one never has a conflict.
+
+With a removal budget of 0, a hunk that only inserts and has some context must keep a neighbor. Either the element just before its place equals the last of its `before`, or the one just after equals the first of its `after`. Otherwise it's a conflict.
 
 `equal` is given an element of a hunk and then one of the target. It needn't be symmetric or transitive, so it can have wildcards.
 
@@ -100,7 +102,7 @@ A hunk's result is its `before`, `insert` and `after` together. It's already app
 | `:applied(place)` | The match, with its context, starts `place.offset` elements later than expected, and has `place.errors` errors. The insertion replaced `target[place.start..place.end]`. |
 | `:rejected(:no_match)` | Every place within the distance is over the budget. |
 | `:rejected(:out_of_range)` | No place in the target is within the distance, as when it has become much shorter. |
-| `:rejected(:conflict(place))` | `target[place.start..place.end]` differs from `remove` by more than the removal budget. `place` is what the hunk would have had if applied, so you can show both versions. |
+| `:rejected(:conflict(place))` | `target[place.start..place.end]` differs from `remove` by more than the removal budget, or that budget is 0 and an insertion has lost its neighbors. `place` is what the hunk would have had if applied, so you can show both versions. |
 | `:rejected(:overlaps(i))` | Its edit collides with that of hunk `i`, which was applied ahead of it. If several were, `i` is the one whose edit comes first in the result. Hunks may share context. |
 | `:rejected(:already_applied(offset))` | Only with `skip_applied`. A copy of its result starts `offset` elements later than its context was expected. |
 
@@ -164,16 +166,17 @@ These hold for every call of `apply`, with hunks of any length. Errors are count
 - **An applied hunk is at its best place.** That's within the search distance and the budget. No place within the distance has fewer errors, and of those that tie it's the nearest, and then the earliest. Its reported errors are exactly the fewest there.
 - **It replaces the right stretch.** Of the ways to line it up there with those errors, it takes the one that removes least, and then the latest. The stretch's size differs from that of `remove` by no more than the errors, and with no errors it's just those elements.
 - **No applied hunk is over its removal budget,** so with 0 it removes just the elements that it names.
+- **With a removal budget of 0, an insertion that has context is only applied beside one of its own neighbors,** meaning an element of the target that's equal to it. Another hunk may still remove that element, or insert there too.
 - **A rejection's reason is true.**
   - `:out_of_range` means that no place in the target is within the distance.
   - `:no_match` means that some places are, and all of them are over the budget.
-  - `:conflict(place)` gives the hunk's best place and stretch, which is over its removal budget.
+  - `:conflict(place)` gives the hunk's best place and stretch. It's over its removal budget there, or that budget is 0 and it's an insertion that has lost its neighbors.
   - `:overlaps(i)` means that the hunk has no conflict, but at its best place its edit collides with that of hunk `i`. That hunk was applied, and has fewer errors, or has as many and comes first. Of all such hunks, it's the first in the result.
 - **A hunk is only reported as already applied if its result is exactly there,** at the reported offset. That doesn't show that anyone made the edit. If a hunk removes the end of a note, its result is just the context before it. So it can be skipped when someone has reworded that ending, which then stays.
 - **With `skip_applied`, a hunk is skipped just when [the rules for skipping](#skipping-hunks-that-are-already-applied) say so,** and is reported at the nearest copy of its result. Without the option, none is skipped.
 - **With `skip_applied`, a hunk whose result is within the distance is skipped, unless the hunk itself still matches exactly** or its result is empty. One that still matches can be applied a second time, even with an end marker, so a replay isn't proved harmless.
 - **A hunk never gives way to one that matches worse.**
-- **Only a real change is a conflict.** A hunk never has one if its stretch is just the elements that it removes, if it only inserts, or if it has no removal budget.
+- **Only a real change is a conflict.** A hunk never has one if it matches exactly, if it removes something and its stretch is just those elements, if it only inserts and keeps a neighbor, or if it has no removal budget.
 - **An exact match within the distance is never passed over.** The hunk is applied with no errors, unless it's skipped as already applied or another hunk is in its way. If there are several exact matches, it may not take the one that you meant.
 - **The stretches that applied hunks replace never overlap.**
 - **Nothing else changes.** The result is the target with each applied hunk's insertion in place of its reported stretch, so a rejected hunk changes nothing. Edits that start at one place go shortest first, then in the order that they had in the original, and then in the patch's order.

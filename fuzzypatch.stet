@@ -28,7 +28,8 @@ pub data Hunk<T> {
   // remove and after together. Keep it well below their total size, or any place will do.
   budget: Size,
   // The most errors by which the stretch that it replaces may differ from remove. It's for refusing
-  // to overwrite someone else's change, and has no say in where the hunk goes.
+  // to overwrite someone else's change, and has no say in where the hunk goes. With 0, a hunk that
+  // only inserts and has some context also has to keep the element on one side of it or the other.
   removal_budget: Size? = none,
 }
 
@@ -147,7 +148,7 @@ pub type Rejection =
   | out_of_range  // No part of the target is within the search distance.
   | no_match  // Every place within the search distance has more errors than the budget.
   | overlaps(hunk: Size)  // Its edit collides with that of the applied hunk that has this index.
-  | conflict(place: Placement)  // It would have gone here, but is over its removal budget.
+  | conflict(place: Placement)  // It would have gone here, but its removal budget forbids that.
   | already_applied(offset: Int)  // Its result starts this much later than its context is expected.
 
 Outcome is Shown {
@@ -226,7 +227,7 @@ pub fn apply<T: Copy>(
     if outcome is :rejected(:overlaps(other)) {
       any place: Placement {
         belongs_at(place, target, hunks[i], distance, equal)
-          and not is_over_removal_budget(place, target, hunks[i], equal)
+          and not is_conflict(place, target, hunks[i], equal)
           and is_blocked(place, i, other, hunks, result.outcomes)
       }
     } else {
@@ -355,10 +356,32 @@ fn has_conflict<T>(
   proved require place.cuts().fits(target, hunk.expected() + place.offset, hunk.pieces(), equal)
   claim never panics
   claim terminates
-  claim result == is_over_removal_budget(place, target, hunk, equal)
+  claim result == is_conflict(place, target, hunk, equal)
+
+  limit = hunk.removal_budget else return false
+  if limit == 0 and hunk.remove.is_empty() and is_stranded(place, target, hunk, equal) {
+    return true
+  }
 
   // The removal has no more errors than the whole match, so a generous budget costs nothing.
-  limit = hunk.removal_budget else return false
   limit < place.errors
     and not alignment.is_within(hunk.remove, target[place.start..place.end], limit, equal)
+}
+
+// The hunk has some context, but doesn't meet it on either side of its place.
+fn is_stranded<T>(
+  place: Placement,
+  target: [T],
+  hunk: Hunk<T>,
+  equal: pure fn(T, T) -> Bool,
+) -> Bool {
+  if hunk.before.last() is some(wanted) and target.get(place.start - 1) is some(found) {
+    if equal(wanted, found) { return false }
+  }
+
+  if hunk.after.first() is some(wanted) and target.get(place.end) is some(found) {
+    if equal(wanted, found) { return false }
+  }
+
+  hunk.before.size + hunk.after.size > 0
 }

@@ -48,6 +48,17 @@ pub spec fn belongs_at<T>(
     and alignment.beats_every_cut(place.cuts(), place.errors, target, from, hunk.pieces(), equal)
 }
 
+// The hunk's removal budget forbids its edit at this place.
+pub spec fn is_conflict<T>(
+  place: Placement,
+  target: [T],
+  hunk: Hunk<T>,
+  equal: pure fn(T, T) -> Bool,
+) -> Bool {
+  is_over_removal_budget(place, target, hunk, equal)
+    or (hunk.removal_budget == 0 and has_lost_its_neighbors(place, target, hunk, equal))
+}
+
 // The hunk has a removal budget, and the stretch differs from what it removes by more than that.
 pub spec fn is_over_removal_budget<T>(
   place: Placement,
@@ -87,9 +98,9 @@ pub spec fn is_right_alone<T>(
   is_in_range = -distance <= hunk.expected() <= target.size + distance
   match outcome {
     :applied(place) => belongs_at(place, target, hunk, distance, equal)
-      and not is_over_removal_budget(place, target, hunk, equal)
-    :rejected(:conflict(place)) => belongs_at(place, target, hunk, distance, equal)
-      and is_over_removal_budget(place, target, hunk, equal)
+      and not is_conflict(place, target, hunk, equal)
+    :rejected(:conflict(place)) =>
+      belongs_at(place, target, hunk, distance, equal) and is_conflict(place, target, hunk, equal)
     :rejected(:out_of_range) => not is_in_range
     :rejected(:no_match) => is_in_range
       and search.has_no_match(target, hunk.pattern(), hunk.expected(), distance, hunk.budget, equal)
@@ -190,7 +201,7 @@ pub spec fn removes_what_it_meant_to<T>(
 }
 
 // With a removal budget of 0, an applied hunk removes just the elements that it names. A hunk only
-// has a conflict if it removes something, and that has changed.
+// has a conflict if its match has errors, and what it removes or else its neighbors have changed.
 pub spec fn respects_changes<T>(
   outcome: Outcome,
   target: [T],
@@ -199,8 +210,12 @@ pub spec fn respects_changes<T>(
 ) -> Bool {
   match outcome {
     :applied(place) => hunk.removal_budget != 0 or is_unchanged(place, target, hunk, equal)
-    :rejected(:conflict(place)) =>
-      hunk.remove.size > 0 and not is_unchanged(place, target, hunk, equal)
+    :rejected(:conflict(place)) => place.errors > 0
+      and if hunk.remove.is_empty() {
+        hunk.removal_budget == 0 and has_lost_its_neighbors(place, target, hunk, equal)
+      } else {
+        not is_unchanged(place, target, hunk, equal)
+      }
     :rejected(_) => true
   }
 }

@@ -17,6 +17,28 @@ pub proof fn a_hunk_belongs_at_one_place<T>(
   claim one == other
 }
 
+proof fn an_exact_match_is_no_conflict<T>(
+  outcome: Outcome,
+  target: [T],
+  hunk: Hunk<T>,
+  distance: Size,
+  equal: pure fn(T, T) -> Bool,
+) {
+  require is_right_alone(outcome, target, hunk, distance, equal)
+  claim if outcome is :rejected(:conflict(place)) { place.errors > 0 }
+
+  :rejected(:conflict(place)) = outcome else return
+  if place.errors > 0 { return }
+  no_errors_make_a_copy(hunk.before, target[hunk.expected() + place.offset..place.start], equal)
+  prove every until in place.end..=target.size {
+    if edit_distance(hunk.after, target[place.end..until], equal) == 0 {
+      search.is_at(target, hunk.after, place.end, equal)
+    }
+  } by {
+    no_errors_make_a_copy(hunk.after, target[place.end..until], equal)
+  }
+}
+
 proof fn intact_copies_are_taken<T>(
   outcome: Outcome,
   target: [T],
@@ -27,6 +49,7 @@ proof fn intact_copies_are_taken<T>(
   require is_right_alone(outcome, target, hunk, distance, equal)
   claim takes_any_intact_copy(outcome, target, hunk, distance, equal)
 
+  an_exact_match_is_no_conflict(outcome, target, hunk, distance, equal)
   prove every start in 0..=target.size {
     if search.is_at(target, hunk.pattern(), start, equal) {
       fewest_errors(hunk.pattern(), target[start..], equal) == 0
@@ -66,6 +89,7 @@ proof fn changes_are_respected<T>(
   }
 
   :rejected(:conflict(place)) = outcome else return
+  an_exact_match_is_no_conflict(outcome, target, hunk, distance, equal)
   if is_unchanged(place, target, hunk, equal) {
     a_copy_has_no_errors(hunk.remove, target[place.start..place.end], equal)
   }

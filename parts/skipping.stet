@@ -76,6 +76,8 @@ fn already_applied_at<T: Copy>(
   edited = hunk.before + hunk.insert + hunk.after
   if edited.is_empty() { return none }
 
+  proof an_exact_match_is_no_conflict(found, target, hunk, distance, equal)
+
   // A copy that's further off than an exact match can't count, so there's no need to look there.
   exact_offset = if found is :applied(place) and place.errors == 0 { place.offset } else { none }
   radius = if exact_offset is some(own) { own.abs() } else { distance }

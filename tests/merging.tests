@@ -47,3 +47,8 @@ test "with a larger removal budget, or none, it needn't" {
     expect merge("buy-silk", [hunk]).0 == "buy-oat silk"
   }
 }
+
+test "nor need an insertion that has no context" {
+  bare = Hunk { ..oat(removal_budget: 0), before: [], after: [] }
+  expect merge("buy-silk", [bare]).0 == "buy-oat silk"
+}

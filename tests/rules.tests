@@ -178,6 +178,17 @@ fn alone(target: [Letter], hunk: Hunk<Letter>, distance: Size) -> Outcome {
     return :rejected(:conflict(place))
   }
 
+  if hunk.removal_budget == 0 and hunk.remove.is_empty() and not pattern.is_empty() {
+    sides = [
+      (hunk.before.last_items(1), target[..place.start].last_items(1)),
+      (hunk.after.first_items(1), target[place.end..].first_items(1)),
+    ]
+
+    if not sides.any(((own, found)) => own.size == 1 and model.edit_distance(own, found) == 0) {
+      return :rejected(:conflict(place))
+    }
+  }
+
   :applied(place)
 }
 
