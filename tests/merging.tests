@@ -11,6 +11,15 @@ fn prose_patch(original: Str, revised: Str) -> List<Hunk<u8>> {
   fuzzypatch.make_patch(original.bytes, revised.bytes, same, 16, 4, 0, is_separator, 1, growth)
 }
 
+fn bases_patch(original: Str, revised: Str, largest_context: Size = 200) -> List<Hunk<u8>> {
+  limits = Growth { largest_context, distance }
+  fuzzypatch.make_patch(original.bytes, revised.bytes, same, 20, 4, 0, growth: limits)
+}
+
+fn contexts(hunks: [Hunk<u8>]) -> List<(Int, Int)> {
+  hunks.map(hunk => (hunk.before.size, hunk.after.size))
+}
+
 fn merge(target: Str, hunks: [Hunk<u8>], skip_applied: Bool = true) -> (Text, List<Outcome>) {
   patched = fuzzypatch.apply(target.bytes, hunks, distance, same, skip_applied)
   (patched.items.utf8_lossy(), patched.outcomes)
@@ -22,6 +31,18 @@ fn expect_conflict(target: Str, hunks: [Hunk<u8>], start: Size, end: Size) {
     expect text == target
     expect outcomes is [:rejected(:conflict(place))] and place.start == start and place.end == end
   }
+}
+
+fn expect_applied(target: Str, hunks: [Hunk<u8>], expected: Str, offset: Int) {
+  (text, outcomes) = merge(target, hunks)
+  expect text == expected
+  expect outcomes is [:applied(place)] and place.offset == offset and place.errors == 0
+}
+
+fn expect_skipped(target: Str, hunks: [Hunk<u8>], offsets: [Int]) {
+  (text, outcomes) = merge(target, hunks)
+  expect text == target
+  expect outcomes == offsets.map(offset => Outcome.rejected(:already_applied(offset)))
 }
 
 test "a line that's added at the end doesn't land inside one that has been extended" {
@@ -51,4 +72,50 @@ test "with a larger removal budget, or none, it needn't" {
 test "nor need an insertion that has no context" {
   bare = Hunk { ..oat(removal_budget: 0), before: [], after: [] }
   expect merge("buy-silk", [bare]).0 == "buy-oat silk"
+}
+
+fn tasks(second_status: Str) -> Text {
+  "Task 1\n  assigned: nobody\n  status: done\n  priority: normal\n"
+    + "Task 2\n  assigned: nobody\n  status: {second_status}\n  priority: normal\n"
+}
+
+test "a task is marked done, even though another is done already" {
+  heading = "Things to do before the weekend\n"
+  hunks = prose_patch(tasks("open"), tasks("done"))
+  expect_applied(heading + tasks("open"), hunks, heading + tasks("done"), offset: 32)
+  expect_skipped(heading + tasks("done"), hunks, offsets: [32])
+  expect contexts(hunks) == [(31, 20)]
+}
+
+test "a replay doesn't repeat a line that starts like the next" {
+  revised = "Files:\nphotos/summer/2026/bees\nphotos/summer/2026/cats\n$"
+  hunks = prose_patch("Files:\nphotos/summer/2026/cats\n$", revised)
+  expect_skipped(revised, hunks, offsets: [0])
+  expect contexts(hunks) == [(7, 20)]
+}
+
+test "nor one that ends like the last, when another hunk has moved it" {
+  guests = "Guests for the dinner:\nAnn is coming on Friday\n"
+  revised = "{guests}Bob is coming on Friday\nEnd of the list\n$"
+  hunks = prose_patch("Old heading to drop soon\n{guests}End of the list\n$", revised)
+  expect_skipped(revised, hunks, offsets: [0, -25])
+}
+
+fn gene(repeats: Size) -> Text {
+  "GATTACATTGGCATCGATTT{"CAG".repeat(repeats)}TTGACCTAGGATCCTTAAGT"
+}
+
+test "a run is lengthened on the first try" {
+  hunks = bases_patch(gene(19), gene(20))
+  expect_applied("TTTTT" + gene(19), hunks, "TTTTT" + gene(20), offset: 5)
+  expect contexts(hunks) == [(58, 20)]
+}
+
+test "a replay doesn't shorten a run again" {
+  expect_skipped(gene(19), bases_patch(gene(20), gene(19)), offsets: [0])
+}
+
+test "a hunk only grows for a look-alike if it can outgrow it" {
+  expect contexts(bases_patch(gene(19), gene(20), largest_context: 57)) == [(20, 20)]
+  expect contexts(bases_patch(gene(19), gene(20), largest_context: 58)) == [(58, 20)]
 }
