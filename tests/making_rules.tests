@@ -173,3 +173,29 @@ test "with room to grow, no hunk goes astray when the whole sequence has moved" 
   expect fuzzypatch.apply(added + original, hunks, growth.distance, (a, b) => a == b).items
     == added + revised
 }
+
+// So is this, whatever counts as a look-alike. Both ends have a marker, so there's always a context
+// that's large enough.
+test "with room to grow, an edit is made on its first try and skipped on its second" (seed: u64) {
+  var rng = random.new(seed)
+  (old_letters, new_letters) = diff_model.random_versions(edit rng)
+  (original, revised) = (marked(old_letters), marked(new_letters))
+  distance = rng.below(20)
+  growth = Growth { largest_context: original.size, distance }
+  for made in fuzzypatch.make_patch(original, revised, (a, b) => a == b, 1, 2, 0, growth: growth) {
+    // Either some elements have been put in front, or some that were there have gone.
+    offset = rng.below(2 * distance + 1) - distance
+    added = List.filled(max(offset, 0), u8('.'))
+    hunk = Hunk { ..made, position: made.position + max(-offset, 0) }
+    end = made.position + made.remove.size
+
+    once = fuzzypatch.apply(added + original, [hunk], distance, (a, b) => a == b, true)
+    expect once.items == added + original[..made.position] + made.insert + original[end..]
+    twice = fuzzypatch.apply(once.items, [hunk], distance, (a, b) => a == b, true)
+    expect twice.outcomes == [:rejected(:already_applied(offset))]
+  }
+}
+
+fn marked(letters: [Letter]) -> List<u8> {
+  "^".bytes + letters.map(letter => letter.name.bytes[0]) + "$".bytes
+}
