@@ -18,6 +18,7 @@
 12. At worst, finding the edits takes time in proportion to the versions' length times the number of elements changed, and memory in proportion to their length alone.
 13. A hunk is only reported as already applied if I asked to skip such hunks, and its result (its before, insertion and after together) is exactly there, at the reported offset.
 14. A hunk that's already applied changes nothing, and blocks no other.
+15. With growth, a hunk has no rival and no look-alike if any allowed context achieves that.
 
 ## Other rules
 - One hunk's offset doesn't move the search for the next, as it does in GNU patch. So one stray hunk can't drag others after it.
@@ -34,5 +35,5 @@
 - An edit that only inserts or only removes goes as late as it can, even if it then meets the next edit and becomes one with it.
 - A gap is counted in elements, also when the units are words.
 - A separator and a word of one element are equal units if my equality says so.
-- In looking for a rival, my equality is given the hunk's element first, as it is when the patch is applied. A rival may overlap the hunk.
-- A hunk with no context and no removal matches everywhere, so it has a rival unless the distance is 0 or the old version is empty.
+- In looking for a rival or a look-alike, my equality is given the hunk's element first, as it is when the patch is applied. A rival may overlap the hunk.
+- A hunk with no context and no removal matches everywhere, so it has a rival unless the distance is 0 or the old version is empty. An empty result matches everywhere too, so it's always a look-alike.

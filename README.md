@@ -48,9 +48,13 @@ For text that isn't ASCII, patch `text.char_list()`, so that an edit can't split
 | `removal_budget` | Optional. Each hunk gets it as it is. | 0 | 0 |
 | `is_separator` | Optional. Each separator is a unit, and so is each run of other elements, so no edit splits a word. Without it, each element is a unit. | Spaces and line breaks | Leave it out |
 | `gap` | Optional, and otherwise 0. Edits with at most this many kept elements between them are one hunk, which is applied or rejected whole. | 1, or 5 to span a short word | 0, or 10 to keep near changes together |
-| `growth` | Optional. A hunk takes the smallest context, up to `largest_context`, at which it has no rival. Give it the `distance` that you'll apply the patch with. | Up to 200, at 500 | Up to 200, at 500 |
+| `growth` | Optional. A hunk takes the smallest context, up to `largest_context`, at which it has no rival and no look-alike. Give it the `distance` that you'll apply the patch with. | Up to 200, at 500 | Up to 200, at 500 |
 
-A rival is another exact match of a hunk's context and removal in the old version, which starts within twice the distance of the hunk's own. A hunk that still has one at the largest size takes that size.
+Rivals and look-alikes are exact matches that start within twice the distance of the hunk's context.
+- A rival is another match of its context and removal in the old version. It could draw the hunk to the wrong place.
+- A look-alike is a match of its result in the old version, or of its context and removal in the old version with just that hunk applied. It counts even at the hunk's own place. It could get a first try skipped, or a replay applied again.
+
+If no allowed size rules out both, a hunk takes the smallest that has no rival, or else the largest.
 
 Give prose its separators. Without them, "100" to "200" is just "1" to "2", which makes someone else's "150" into "250" even with a removal budget of 0.
 
@@ -126,7 +130,7 @@ Conflicts, and hunks that are already applied, are found first. Overlaps are the
 ### Making a patch
 - At worst, finding the edits takes time in proportion to the versions' length times the number of elements changed. That needs very repetitive data. Otherwise it's about (units removed) × (units inserted), and a pass over the versions for each doubling of the changes. So a long cut or paste is cheap, and two long, unrelated versions are not.
 - Beyond the hunks, memory is in proportion to the length alone. It's a few numbers for each changed unit and, with separators, one for each unit.
-- Growing tries up to 4 × distance places for each hunk. Most take a comparison or two, but in very repetitive data each can take the hunk's length.
+- Growing tries up to 4 × distance places for a hunk's rivals, and twice that for its look-alikes. If it has a look-alike, that search is repeated about twice for each doubling of the added context. Most places take a comparison or two, but in very repetitive data each can take the hunk's length.
 
 These rough times are from test/making.stet, on one core.
 
@@ -191,7 +195,7 @@ These hold for every call of `make_patch`. Their terms are in parts/making.stet 
 - **No hunk splits a word,** in either version. `apply` knows nothing of words, so it can still edit part of one in a target that has changed.
 - **Edits are joined just where they're within the gap,** and the hunks are in order of position.
 - **A hunk's position, context and removal come from the old version,** and its insertion from the new.
-- **Its context is the size that you asked for,** or with growth, the smallest from there up that has no rival, or else the largest.
+- **Its context is the size that you asked for,** or with growth, the smallest from there up that has no rival and no look-alike. If there's none, it's the smallest that has no rival, or else the largest.
 - **It has your budgets,** with the error budget held to half the length of its context and removal.
 - **It ends, and doesn't panic,** unless it runs out of memory or stack. It recurses, but each level halves the removals or the insertions.
 
@@ -207,6 +211,7 @@ These hold for every call of `make_patch`. Their terms are in parts/making.stet 
 - That it makes no difference how hunks that edit different stretches are listed.
 - That a hunk takes not much longer than a plain table of edit distances would (test/cost.stet), and that large inputs finish in good time, including a million hunks that collide (test/large.stet) and replays (test/skipping.stet).
 - That making a patch agrees with its own slow model (tests/diff_model.tests), and that large versions finish in good time (test/making.stet). Its memory was only measured by hand.
+- That with room to grow and a marker at each end, a lone hunk is applied on its first try and skipped on its second, when the whole sequence has moved.
 - That passages which are cut or pasted far from other changes stay whole, where that's a tie.
 - An outcome's text.
 - That a program which uses the package can be released, and that the examples above print what they say (test/user.sh).

@@ -5,6 +5,7 @@ pub module
 part parts/definitions, parts/edits, parts/making, parts/proofs, parts/skipping
 
 import ./comparing/fewest
+import ./comparing/look_alikes
 import ./comparing/rivals
 import ./comparing/script { Edit }
 import ./comparing/units { Versions, are_alike, is_between_units }
@@ -63,8 +64,10 @@ pub fn Hunk.from_edit<T: Copy>(
   }
 }
 
-// Lets a hunk take more context, until it has no rival. That's another exact match of its context
-// and removal in the original, which starts within twice the distance of its own.
+// Lets a hunk take more context, until it has no rival and no look-alike. Both are exact matches
+// that start within twice the distance of its context. A rival is another match of its context and
+// removal in the original. A look-alike is a match of those once the hunk has been applied, or of
+// its result before then. If no size rules out both, the hunk only grows until it has no rival.
 pub data Growth {
   largest_context: Size,
   distance: Size,  // The search distance that the patch will be applied with.
@@ -120,7 +123,7 @@ pub fn make_patch<T: Copy>(
 
   changes = edits_for_hunks(Versions.new(original, revised, is_separator), gap, equal)
   hunks = changes.map(change => {
-    size = context_for(change, original, context, growth, equal)
+    size = context_for(change, original, revised, context, growth, equal)
     hunk_for(change, original, revised, size, budget, removal_budget)
   })
 

@@ -48,28 +48,38 @@ fn edits_for_hunks<T>(
 fn context_for<T>(
   change: Edit,
   original: [T],
+  revised: [T],
   context: Size,
   growth: Growth?,
   equal: pure fn(T, T) -> Bool,
 ) -> Size {
-  proved require change.old_start <= change.old_end <= original.size
+  proved require change.is_inside(original.size, revised.size)
   claim never panics
   claim terminates
-  claim is_grown(result, change.old_start, change.old_end, original, context, growth, equal)
-
-  Growth { largest_context, distance } = growth else return context
-  if largest_context <= context { return context }
-
-  // The right place may drift by the distance one way, while the search goes as far the other.
-  rivals.context_size(
-    original,
+  claim is_grown(
+    result,
     change.old_start,
     change.old_end,
+    revised[change.new_start..change.new_end],
+    original,
     context,
-    largest_context,
-    2 * distance,
+    growth,
     equal,
   )
+
+  Growth { largest_context: largest, distance } = growth else return context
+  if largest <= context { return context }
+
+  // The right place may drift by the distance one way, while the search goes as far the other.
+  radius = 2 * distance
+  (start, end) = (change.old_start, change.old_end)
+  unrivaled = rivals.context_size(original, start, end, context, largest, radius, equal)
+  if unrivaled == largest { return largest }
+
+  // More context never brings a rival back.
+  insert = revised[change.new_start..change.new_end]
+  look_alikes.context_size(original, start, end, insert, unrivaled, largest, radius, equal)
+    else unrivaled
 }
 
 fn hunk_for<T: Copy>(
@@ -111,12 +121,14 @@ spec fn are_the_best_edits<T>(
     and every change in edits { change.is_late(versions, equal) }
 }
 
-// This is the smallest size from `context` up at which original[start..end] has no rival, or else
-// the largest that's allowed.
+// This is the smallest allowed size at which replacing original[start..end] with `insert` has
+// neither a rival nor a look-alike. If there's none, it's the smallest at which that has no rival,
+// or else the largest.
 pub spec fn is_grown<T>(
   size: Int,
   start: Int,
   end: Int,
+  insert: [T],
   original: [T],
   context: Size,
   growth: Growth?,
@@ -124,11 +136,35 @@ pub spec fn is_grown<T>(
 ) -> Bool {
   Growth { largest_context, distance } = growth else return size == context
   largest = max(largest_context, context)
-  context <= size <= largest
-    and (size == largest or not rivals.has_rival(original, start, end, size, 2 * distance, equal))
-    and every smaller in context..size {
-      rivals.has_rival(original, start, end, smaller, 2 * distance, equal)
+  radius = 2 * distance
+  if not (context <= size <= largest) { return false }
+
+  if is_unmistakable(original, start, end, insert, size, radius, equal) {
+    every smaller in context..size {
+      not is_unmistakable(original, start, end, insert, smaller, radius, equal)
     }
+  } else {
+    (every allowed in context..=largest {
+      not is_unmistakable(original, start, end, insert, allowed, radius, equal)
+    })
+      and (size == largest or not rivals.has_rival(original, start, end, size, radius, equal))
+      and every smaller in context..size {
+        rivals.has_rival(original, start, end, smaller, radius, equal)
+      }
+  }
+}
+
+pub spec fn is_unmistakable<T>(
+  original: [T],
+  start: Int,
+  end: Int,
+  insert: [T],
+  size: Int,
+  radius: Int,
+  equal: pure fn(T, T) -> Bool,
+) -> Bool {
+  not rivals.has_rival(original, start, end, size, radius, equal)
+    and not look_alikes.has_look_alike(original, start, end, insert, size, radius, equal)
 }
 
 // Where the hunk's removal ends, in the sequence that the patch was made for.
@@ -190,7 +226,7 @@ pub spec fn has_its_context<T>(
   equal: pure fn(T, T) -> Bool,
 ) -> Bool {
   any size: Size {
-    is_grown(size, hunk.position, hunk.end(), original, context, growth, equal)
+    is_grown(size, hunk.position, hunk.end(), hunk.insert, original, context, growth, equal)
       and has_context(hunk, original, size)
   }
 }

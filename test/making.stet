@@ -116,9 +116,21 @@ fn repetitive_data() {
   check(Job { name: "half of it cut", growth }, run + "C".bytes, run[..500_000] + "C".bytes)
 }
 
+// A look-alike nearly matches at each of these places, so comparing them afresh runs out of time.
+fn long_repeats() {
+  growth = Growth { largest_context: 1 << 56, distance: 1 << 56 }
+  for unit in ["A", "CAG"] {
+    (short, long) = (unit.repeat(50_000), unit.repeat(150_000))
+    broken = "{short}C{long}"
+    check(Job { name: "two runs of {unit} joined", growth }, broken.bytes, "{short}{long}".bytes)
+    check(Job { name: "the first lengthened", growth }, broken.bytes, "{unit}{broken}".bytes)
+  }
+}
+
 fn main() {
   genome()
   unrelated_texts()
   long_text()
   repetitive_data()
+  long_repeats()
 }

@@ -58,26 +58,36 @@ pub fn fewest_changes(original: [Letter], revised: [Letter], separators: Separat
   row[new_units.size]
 }
 
-// Tries each context size in turn, at every start in the original.
+// The starts of the pattern's exact matches, up to `radius` either side of `own`.
+fn matches_near(pattern: [Letter], text: [Letter], own: Size, radius: Size) -> List<Int> {
+  List.filled_by(max(text.size - pattern.size + 1, 0), at => at).filter(at => {
+    (at - own).abs() <= radius and are_equal(pattern, text[at..at + pattern.size])
+  })
+}
+
+// Tries each context size in turn, at every start, both before and after the edit is made.
 pub fn grown_context(
   original: [Letter],
   start: Size,
   end: Size,
+  insert: [Letter],
   context: Size,
   largest: Size,
   distance: Size,
 ) -> Size {
-  for size in context..max(largest, context) {
-    own = max(start - size, 0)
-    pattern = original[own..min(end + size, original.size)]
-    has_rival = List.filled_by(original.size - pattern.size + 1, at => at).any(at => {
-      at != own
-        and (at - own).abs() <= 2 * distance
-        and are_equal(pattern, original[at..at + pattern.size])
-    })
+  applied = original[..start] + insert + original[end..]
+  var unrivaled = List<Size>()
+  for size in context..=max(largest, context) {
+    (before, after) = (original[..start].last_items(size), original[end..].first_items(size))
+    own = start - before.size
+    pattern = before + original[start..end] + after
+    if matches_near(pattern, original, own, 2 * distance).any(at => at != own) { continue }
 
-    if not has_rival { return size }
+    look_alikes = matches_near(before + insert + after, original, own, 2 * distance)
+      + matches_near(pattern, applied, own, 2 * distance)
+    if look_alikes.is_empty() { return size }
+    unrivaled.push(size)
   }
 
-  max(largest, context)
+  unrivaled.first() else max(largest, context)
 }

@@ -137,7 +137,9 @@ test "a gap joins just the edits that are that close" (seed: u64, separators: Se
   expect joined.map(hunk => (Int(hunk.position), hunk.position + hunk.remove.size)) == expected
 }
 
-test "each hunk takes the smallest context that has no rival" (seed: u64) {
+test "each hunk takes the smallest context that has no rival, and no look-alike if it can" (
+  seed: u64,
+) {
   var rng = random.new(seed)
   for _ in 0..pairs_for_each_seed {
     (original, revised) = diff_model.random_versions(edit rng)
@@ -154,8 +156,9 @@ test "each hunk takes the smallest context that has no rival" (seed: u64) {
     )
     for hunk in hunks {
       end = hunk.position + hunk.remove.size
-      size =
-        diff_model.grown_context(original, hunk.position, end, context, largest_context, distance)
+      size = diff_model.grown_context(
+        original, hunk.position, end, hunk.insert, context, largest_context, distance,
+      )
       budget = (hunk.before.size + hunk.remove.size + hunk.after.size) / 2
       expect hunk == Hunk.from_edit(original, hunk.position, end, hunk.insert, size, budget)
     }
