@@ -119,3 +119,20 @@ test "a hunk only grows for a look-alike if it can outgrow it" {
   expect contexts(bases_patch(gene(19), gene(20), largest_context: 57)) == [(20, 20)]
   expect contexts(bases_patch(gene(19), gene(20), largest_context: 58)) == [(58, 20)]
 }
+
+test "someone else's change to a number at either end isn't reported as mine" {
+  raise = prose_patch("Amount to pay: 100", "Amount to pay: 200")
+  expect_conflict("Amount to pay: 2000", raise, 15, 18)
+  expect_skipped("Amount to pay: 200", raise, offsets: [0])
+
+  fewer = prose_patch("15 eggs for the party on Friday", "5 eggs for the party on Friday")
+  expect_conflict("25 eggs for the party on Friday", fewer, 0, 2)
+  expect_skipped("5 eggs for the party on Friday", fewer, offsets: [0])
+}
+
+test "an ending that has been reworded isn't reported as removed" {
+  hunks = prose_patch("Call the plumber. The door code is 4711", "Call the plumber.")
+  expect_conflict("Call the plumber. The door code is: 4711", hunks, 17, 40)
+  expect merge("Call the plumber. Use 4711 to get in", hunks).1 == [:rejected(:no_match)]
+  expect_skipped("Call the plumber.", hunks, offsets: [0])
+}
