@@ -225,6 +225,14 @@ pub fn apply<T: Copy>(
     }
   }
 
+  // Skipping only overrules a conflict or a missing match if both edges of the edit can be seen.
+  claim every i, outcome in result.outcomes {
+    if outcome is :rejected(:already_applied(offset))
+        and is_refused_alone(target, hunks[i], distance, equal) {
+      is_closed_in(offset, target, hunks[i])
+    }
+  }
+
   // Each other hunk goes to its best place, or is rejected for just the reason that's given.
   claim every i, outcome in result.outcomes {
     if outcome is :rejected(:overlaps(other)) {

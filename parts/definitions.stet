@@ -108,6 +108,26 @@ pub spec fn is_right_alone<T>(
   }
 }
 
+// Without skipping, the hunk would have no match or be a conflict.
+pub spec fn is_refused_alone<T>(
+  target: [T],
+  hunk: Hunk<T>,
+  distance: Size,
+  equal: pure fn(T, T) -> Bool,
+) -> Bool {
+  search.has_no_match(target, hunk.pattern(), hunk.expected(), distance, hunk.budget, equal)
+    or any place: Placement {
+      belongs_at(place, target, hunk, distance, equal) and is_conflict(place, target, hunk, equal)
+    }
+}
+
+// On each side, a copy of the hunk's result at this offset has context or reaches the target's end.
+pub spec fn is_closed_in<T>(offset: Int, target: [T], hunk: Hunk<T>) -> Bool {
+  start = hunk.expected() + offset
+  (hunk.before.size > 0 or start == 0)
+    and (hunk.after.size > 0 or start + hunk.edited().size == target.size)
+}
+
 // The nearest copy of the hunk's result is at this offset. If the hunk's own best match has no
 // errors, it's no nearer than that copy and doesn't contain it.
 pub spec fn is_already_applied<T>(
