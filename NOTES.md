@@ -19,6 +19,7 @@
 13. A hunk is only reported as already applied if I asked to skip such hunks, and its result (its before, insertion and after together) is exactly there, at the reported offset.
 14. A hunk that's already applied changes nothing, and blocks no other.
 15. With growth, a hunk has no rival and no look-alike if any allowed context achieves that.
+16. A hunk that would be a conflict or have no match is only skipped if its result reaches the target's end on each side where it has no context.
 
 ## Other rules
 - One hunk's offset doesn't move the search for the next, as it does in GNU patch. So one stray hunk can't drag others after it.
@@ -29,7 +30,7 @@
 - An insertion may touch either end of another hunk's removal, but overlaps it if it falls inside.
 - Edits that start at one place go shortest first, so insertions there come ahead of a removal. Edits of the very same stretch go in the order that they had in the original (by position, and then shortest first), and then in the patch's order.
 - A hunk whose elements have already been removed is still applied if that's within its budget and any removal budget, and its insertion is made, unless it's skipped as already applied.
-- With `skip_applied`, a hunk is already applied if an exact copy of its result starts within the distance, whatever its budgets. The nearest copy counts, and the earlier on a tie. An empty result never counts. The exception is a hunk whose best match has no errors, and is nearer than that copy or contains all of it.
+- With `skip_applied`, a hunk is already applied if an exact copy of its result starts within the distance, whatever its budgets. The nearest copy counts, and the earlier on a tie. An empty result never counts. One exception is a hunk whose best match has no errors, and is nearer than that copy or contains all of it. The other is in rule 16, for which only the nearest copy counts, even if another reaches the end.
 - Nothing is skipped if there's no drift, which means that every hunk matches exactly at its position and no two edits overlap. Otherwise even a hunk that matches at its position can be skipped.
 - There's no limit on the work that a patch may take.
 - An edit that only inserts or only removes goes as late as it can, even if it then meets the next edit and becomes one with it.

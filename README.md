@@ -96,6 +96,7 @@ fn main() {
 A hunk's result is its `before`, `insert` and `after` together. It's already applied if an exact copy of that starts within `distance` of where its context is expected, whatever its budgets. The nearest copy counts, and the earlier on a tie. `equal` is given the result's element first. A hunk is handled as usual in these cases, though:
 - Its result is empty.
 - Its own best match has no errors, and is nearer than that copy or contains all of it.
+- It would be a conflict or have no match, and on a side where it has no context, that copy doesn't reach the target's end. So someone else's final "2000" isn't taken for your "200".
 - There's no drift, which means that every hunk of the patch matches exactly at its position and no two edits overlap. That always gives ordinary patching's result.
 
 ## Results
@@ -176,9 +177,10 @@ These hold for every call of `apply`, with hunks of any length. Errors are count
   - `:no_match` means that some places are, and all of them are over the budget.
   - `:conflict(place)` gives the hunk's best place and stretch. It's over its removal budget there, or that budget is 0 and it's an insertion that has lost its neighbors.
   - `:overlaps(i)` means that the hunk has no conflict, but at its best place its edit collides with that of hunk `i`. That hunk was applied, and has fewer errors, or has as many and comes first. Of all such hunks, it's the first in the result.
-- **A hunk is only reported as already applied if its result is exactly there,** at the reported offset. That doesn't show that anyone made the edit. If a hunk removes the end of a note, its result is just the context before it. So it can be skipped when someone has reworded that ending, which then stays.
+- **A hunk is only reported as already applied if its result is exactly there,** at the reported offset. That doesn't show that anyone made the edit.
+- **A hunk that would be a conflict or have no match is only skipped if that copy reaches the target's end** on each side where it has no context.
 - **With `skip_applied`, a hunk is skipped just when [the rules for skipping](#skipping-hunks-that-are-already-applied) say so,** and is reported at the nearest copy of its result. Without the option, none is skipped.
-- **With `skip_applied`, a hunk whose result is within the distance is skipped, unless the hunk itself still matches exactly** or its result is empty. One that still matches can be applied a second time, even with an end marker, so a replay isn't proved harmless.
+- **With `skip_applied`, a hunk whose result is within the distance is never applied with errors,** unless that result is empty. If it has context on both sides, it's skipped unless it still matches exactly. One that still matches can be applied a second time, so a replay isn't proved harmless.
 - **A hunk never gives way to one that matches worse.**
 - **Only a real change is a conflict.** A hunk never has one if it matches exactly, if it removes something and its stretch is just those elements, if it only inserts and keeps a neighbor, or if it has no removal budget.
 - **An exact match within the distance is never passed over.** The hunk is applied with no errors, unless it's skipped as already applied or another hunk is in its way. If there are several exact matches, it may not take the one that you meant.

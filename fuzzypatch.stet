@@ -182,8 +182,9 @@ pub data Patched<T> {
 // the target, and needn't be symmetric or transitive, so it can have wildcards.
 //
 // With `skip_applied`, a hunk is rejected if an exact copy of its before, insertion and after is
-// within the distance, unless the hunk has an exact match that's nearer or contains the copy. But
-// if the whole patch fits with no drift, nothing is skipped.
+// within the distance, unless the hunk has an exact match that's nearer or contains the copy. One
+// that's a conflict or has no match keeps that rejection, unless the copy reaches the target's end
+// on each side that has no context. If the whole patch fits with no drift, nothing is skipped.
 pub fn apply<T: Copy>(
   target: [T],
   hunks: [Hunk<T>],

@@ -129,7 +129,8 @@ pub spec fn is_closed_in<T>(offset: Int, target: [T], hunk: Hunk<T>) -> Bool {
 }
 
 // The nearest copy of the hunk's result is at this offset. If the hunk's own best match has no
-// errors, it's no nearer than that copy and doesn't contain it.
+// errors, it's no nearer than that copy and doesn't contain it. If the hunk would be refused, the
+// copy is closed in.
 pub spec fn is_already_applied<T>(
   offset: Int,
   target: [T],
@@ -140,6 +141,7 @@ pub spec fn is_already_applied<T>(
   start = hunk.expected() + offset
   hunk.edited().size > 0
     and search.is_nearest_copy(start, target, hunk.edited(), hunk.expected(), distance, equal)
+    and (is_closed_in(offset, target, hunk) or not is_refused_alone(target, hunk, distance, equal))
     and every own in 0..=target.size {
       if search.is_best(own, 0, target, hunk.pattern(), hunk.expected(), distance, equal) {
         (own - hunk.expected()).abs() >= offset.abs()
@@ -174,8 +176,8 @@ pub spec fn is_still_to_apply<T>(
   }
 }
 
-// If the hunk's result is anywhere within the distance, the hunk isn't applied with errors, and
-// isn't reported as a conflict or as having no place.
+// If the hunk's result is anywhere within the distance, the hunk isn't applied with errors. If it
+// has context on both sides, it isn't reported as a conflict or as having no place either.
 pub spec fn respects_its_result<T>(
   outcome: Outcome,
   target: [T],
@@ -188,6 +190,8 @@ pub spec fn respects_its_result<T>(
       outcome.is_skipped()
         or (outcome is :applied(place) and place.errors == 0)
         or outcome is :rejected(:overlaps(_))
+        or ((hunk.before.is_empty() or hunk.after.is_empty())
+          and outcome is :rejected(:conflict(_) | :no_match))
     }
   }
 }

@@ -85,6 +85,12 @@ fn already_applied_at<T: Copy>(
   start = try search.nearest_copy(target, edited, expected, radius, equal)
   offset = start - expected
 
+  // On a side that has no context, only the target's end shows that the copy isn't just a part of
+  // someone else's change.
+  has_open_side = (hunk.before.is_empty() and start > 0)
+    or (hunk.after.is_empty() and start + edited.size < target.size)
+  if has_open_side and found is :rejected(:conflict(_) | :no_match) { return none }
+
   // The match and the copy have the same context, so that cancels out of their ends.
   is_inside_match = exact_offset is some(own)
     and own <= offset

@@ -207,6 +207,11 @@ fn already_applied_at(target: [Letter], hunk: Hunk<Letter>, distance: Size) -> I
     if own <= start and start + edited.size <= own + pattern.size { return none }
   }
 
+  if alone(target, hunk, distance) is :rejected(:conflict(_) | :no_match) {
+    if hunk.before.is_empty() and start != 0 { return none }
+    if hunk.after.is_empty() and start + edited.size != target.size { return none }
+  }
+
   start - expected
 }
 
