@@ -1,10 +1,11 @@
 // Checks that once the distance covers the whole target, more costs nothing.
-import fuzzypatch { Hunk }
+import fuzzypatch { Growth, Hunk }
 import random
 
 data WrongResult { name: Text }
 data TooSlow { name: Text }
 
+const rounds = 24
 const largest_distance = 1 << 56
 
 // Other work on the machine can slow either of two runs, but won't do so every time.
@@ -51,7 +52,37 @@ fn hunks_with_one_error(edit rng: random.Rng) {
   }
 }
 
+// The hunk may be short or long, and intact, changed or lost. It's expected anywhere in the target,
+// or past its end.
+fn drawn_hunk(edit rng: random.Rng) {
+  original = random_bases(edit rng, 100_000)
+  (at, context) = (200 + rng.below(original.size - 400), [20, 100][rng.below(2)])
+  (errors, skip_applied) = ([0, 1, 9][rng.below(3)], rng.below(2) == 0)
+  made = Hunk.from_edit(original, at, at + 1, "x".bytes, context, rng.below(5))
+  hunk = Hunk { ..made, position: context + rng.below(2 * original.size) }
+  var target = copy original
+  for i in 0..errors { target[at - 2 * i] = '-' }
+
+  enough = 2 * target.size
+  patched = fuzzypatch.apply(target, [hunk], enough, same, skip_applied)
+  name = "a context of {context}, {errors} errors, skipping {skip_applied}"
+  check(name, enough, distance => {
+    fuzzypatch.apply(target, [hunk], distance, same, skip_applied) == patched
+  })
+
+  hunks = grown_patch(original, target, enough)
+  check("growing {errors} hunks", enough, distance => {
+    grown_patch(original, target, distance) == hunks
+  })
+}
+
+fn grown_patch(original: [u8], revised: [u8], distance: Size) -> List<Hunk<u8>> {
+  growth = Growth { largest_context: 200, distance }
+  fuzzypatch.make_patch(original, revised, same, 20, 4, growth: growth)
+}
+
 fn main() {
   var rng = random.new(1)
+  for _ in 0..rounds { drawn_hunk(edit rng) }
   hunks_with_one_error(edit rng)
 }
