@@ -20,6 +20,7 @@
 14. A hunk that's already applied changes nothing, and blocks no other.
 15. With growth, a hunk has no rival and no look-alike if any allowed context achieves that.
 16. A hunk that would be a conflict or have no match is only skipped if its result reaches the target's end on each side where it has no context.
+17. Once my distance covers the whole target, more costs nothing.
 
 ## Other rules
 - One hunk's offset doesn't move the search for the next, as it does in GNU patch. So one stray hunk can't drag others after it.

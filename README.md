@@ -147,6 +147,7 @@ These rough times are from test/making.stet, on one core.
 A hunk can be any length. Bitap searches for those of up to 64 elements, and for longer ones while the errors are few and the window is wider than the hunk. Otherwise a search along the diagonals of the table of edit distances finds the same place faster.
 - A hunk that hasn't drifted takes time in proportion to its length.
 - Any other takes about (2 × distance + length) × errors, where one that's rejected counts its whole budget.
+- Once the distance covers the whole target, more costs nothing. So to search everywhere, you can pass `1 << 56`.
 - Very repetitive data can also need `length` comparisons for each place that's tried, so keep the distance small for a long hunk there.
 - Checking a removal budget takes at most length × that budget, and nothing if the hunk's errors are within it.
 - Ordering n hunks and settling their overlaps takes about n log n, whatever their errors and however they're listed.
@@ -212,6 +213,7 @@ These hold for every call of `make_patch`. Their terms are in parts/making.stet 
 - That leaving the rejected hunks out of a patch gives the same outcomes for the others.
 - That it makes no difference how hunks that edit different stretches are listed.
 - That a hunk takes not much longer than a plain table of edit distances would (test/cost.stet), and that large inputs finish in good time, including a million hunks that collide (test/large.stet) and replays (test/skipping.stet).
+- That a distance beyond the whole target costs nothing more (test/distance.stet).
 - That making a patch agrees with its own slow model (tests/diff_model.tests), and that large versions finish in good time (test/making.stet). Its memory was only measured by hand.
 - That with room to grow and a marker at each end, a lone hunk is applied on its first try and skipped on its second, when the whole sequence has moved.
 - That passages which are cut or pasted far from other changes stay whole, where that's a tie.

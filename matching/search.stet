@@ -56,14 +56,16 @@ pub fn best_match<T>(
     return Match { start: expected, errors: 0 }
   }
 
-  // Nothing further away can beat an exact match, so the search for one works outward.
+  // Nothing further away can beat an exact match, so the search for one works outward, until it has
+  // covered the distance or the whole target.
+  furthest = min(distance, max(expected, target.size - expected))
   var radius = min(first_radius, distance)
   loop {
     invariant radius == distance or 0 < radius < distance
     decreases distance - radius
 
     if scan(target, pattern, expected, radius, 0, equal) is some(exact) { return exact }
-    if radius == distance { break }
+    if radius >= furthest { break }
     radius = min(radius * growth, distance)
   }
 
