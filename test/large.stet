@@ -5,15 +5,23 @@ import tasks
 
 data WrongResult { name: Text }
 
-// This is about four times what the slowest job takes in the gate, which doesn't optimize.
-const time_limit = 60s
+// In the gate, which doesn't optimize, the slowest job takes up to 18 s and the others under 10 s.
+const usual_time_limit = 30s
+const slowest_time_limit = 60s
 
 fn random_bases(seed: u64, size: Size) -> List<u8> {
   var rng = random.new(seed)
   List.filled_by(size, _ => "ACGT".bytes[rng.below(4)])
 }
 
-fn check(name: Str, target: [u8], hunks: [Hunk<u8>], distance: Size, expected: [u8]) {
+fn check(
+  name: Str,
+  target: [u8],
+  hunks: [Hunk<u8>],
+  distance: Size,
+  expected: [u8],
+  time_limit: Duration = usual_time_limit,
+) {
   started = Clock.monotonic()
   patched = tasks.isolated(limits: tasks.Limits { cpu: :total(time_limit) }, () => {
     fuzzypatch.apply(target, hunks, distance, (a, b) => a == b)
@@ -48,6 +56,7 @@ fn many_hunks(original: [u8]) {
     hunks,
     500,
     overwritten(mutated, 350, 100, 'x'),
+    slowest_time_limit,
   )
 }
 
