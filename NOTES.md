@@ -1,10 +1,10 @@
 # Notes
 
 ## Open questions about the spec
-- Should `skip_applied` outrank rules 1 and 10? They clash where a whole patch still matches exactly in place, and a hunk's result is there too. That may be a replay, or a first try at repeating what follows, and `apply` can't tell which. Today the rules win, and the patch is applied. So a patch that only adds " down" to the end of "the cat sat" adds it again when it's replayed. README.md gives a way around that.
+None.
 
 ## Rules that must always hold
-1. If my sequence hasn't drifted, I get exactly what ordinary patching gives.
+1. If my sequence hasn't drifted, I get exactly what ordinary patching gives, even if I asked to skip hunks that are already applied.
 2. No hunk is applied with more errors than its budget, or further away than my search distance.
 3. A hunk goes to the place with the fewest errors, and to the nearest of those. It's only rejected as unmatched if no place is within its budget.
 4. Applied hunks never overlap.

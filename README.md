@@ -116,6 +116,10 @@ Conflicts, and hunks that are already applied, are found first. Overlaps are the
 ## Limits
 - Elements that drift in beside a removal are kept, and are no conflict. So "100" to "200" makes "pay $100 now" into "pay $200 now", and "pay 1000 now" into "pay 2000 now", even with a removal budget of 0.
 - With no context on one side, a changed element at that edge may be left. So "cat" to "dog" makes "the cab" into "the dogb". With a removal budget of 0, that's a conflict.
+- One neighbor is enough for an insertion, and any equal element will do, so it can still split someone else's change. Adding "\nBuy milk" after "at 10" makes "at 10:30" into "at 10\nBuy milk:30". If every line ends in a line break, that one is a conflict.
+- An insertion that has lost both neighbors isn't moved to where they are. It's a conflict if its removal budget is 0, and with a larger one or none it's applied.
+- An edit to a record that has been deleted can go to a like one. If "Invoice 1042: unpaid" has gone, a patch that marks it paid can mark 1043 instead. Growth doesn't prevent that, since only an exact match is a rival. A smaller budget makes it rarer.
+- A move is two hunks, and nothing ties them together. If the removal is applied and the insertion is rejected, what was moved is lost. So check the outcomes before you save the result.
 - Neighboring edits can change places when what's between them has drifted, and both count as applied.
 - Applying a patch twice can repeat its edits. `skip_applied` prevents most of that.
 - The fewest changes aren't always the ones that were made. A rewritten passage keeps whatever happens to match, and so can a long cut or paste that has another change near it. That makes many small hunks, which a gap joins.
@@ -124,8 +128,12 @@ Conflicts, and hunks that are already applied, are found first. Overlaps are the
 - A result that has since been changed isn't recognized, even if only its context has. The hunk above makes "buy oat silk" into "buy oat oat silk".
 - That includes a change by another hunk of the same patch. A `gap` as large as the context joins such hunks. With growth, that's the largest context.
 - A result that has moved beyond the distance isn't recognized, so allow for all that the patch's earlier hunks insert or remove.
-- A replay isn't recognized if it shows no drift. So a patch that only adds " today" to the end of "buy milk" adds it again. To avoid that, end both versions and the target with a marker that's found nowhere else, and is a unit of its own.
-- In repetitive data, a look-alike of the result can get a hunk skipped that was never applied. Enough context makes that rare.
+- A replay isn't recognized if it shows no drift. So a patch that only adds " today" to the end of "buy milk" adds it again. Markers can prevent that, as described below.
+- A hunk that has a look-alike can be skipped on its first try, or applied again on a replay. Growth only rules that out if some allowed context can, so `largest_context` has to be longer than any run that you lengthen or shorten. It only knows the old version and that one hunk, so it misses a look-alike that someone else or another hunk makes.
+- Your own edit at either end can be reported as a conflict or as having no match, once something has been added beyond it. That happens to a final "100" to "200" on "200 today". It also happens to a hunk in the middle that has no context on a side.
+- A hunk that would otherwise be applied with errors is skipped even if its copy stops short of the end. So with no removal budget, a final "100" to "200" is still "already applied" on "2000".
+
+An edit at either end can have a look-alike at every size, and so can one in a run that reaches an end. To avoid that, use growth, and put a marker at both the start and the end of each version and the target. A marker has to be found nowhere else, and be a unit of its own. It only helps a hunk whose context reaches it, and the other limits above still apply.
 
 ## Cost
 ### Making a patch
@@ -142,6 +150,8 @@ These rough times are from test/making.stet, on one core.
 | 10 million characters with 1,000 scattered changes, by words | 1 s |
 | Two unrelated texts of 20,000 characters | 4 s |
 | The same, by words | 0.3 s |
+
+Larger changes are much slower. It takes about half a minute to replace 50,000 bases, and two minutes for 50,000 scattered changes in 5 million.
 
 ### Applying a patch
 A hunk can be any length. Bitap searches for those of up to 64 elements, and for longer ones while the errors are few and the window is wider than the hunk. Otherwise a search along the diagonals of the table of edit distances finds the same place faster.
@@ -214,7 +224,7 @@ These hold for every call of `make_patch`. Their terms are in parts/making.stet 
 - That it makes no difference how hunks that edit different stretches are listed.
 - That a hunk takes not much longer than a plain table of edit distances would (test/cost.stet), and that large inputs finish in good time, including a million hunks that collide (test/large.stet) and replays (test/skipping.stet).
 - That a distance beyond the whole target costs nothing more (test/distance.stet).
-- That making a patch agrees with its own slow model (tests/diff_model.tests), and that large versions finish in good time (test/making.stet). Its memory was only measured by hand.
+- That making a patch agrees with its own slow model (tests/diff_model.tests), and that large versions finish in good time (test/making.stet). Its memory, and the times for 50,000 changes, were only measured by hand.
 - That with room to grow and a marker at each end, a lone hunk is applied on its first try and skipped on its second, when the whole sequence has moved.
 - That passages which are cut or pasted far from other changes stay whole, where that's a tie.
 - An outcome's text.

@@ -136,3 +136,21 @@ test "an ending that has been reworded isn't reported as removed" {
   expect merge("Call the plumber. Use 4711 to get in", hunks).1 == [:rejected(:no_match)]
   expect_skipped("Call the plumber.", hunks, offsets: [0])
 }
+
+test "a run that reaches the start needs a marker there too" {
+  line = "water the plants today\n"
+  (one, two, three) = ("{line}$", "{line.repeat(2)}$", "{line.repeat(3)}$")
+  expect merge(two, prose_patch(three, two)).0 == one
+  expect_skipped("^\n{two}", prose_patch("^\n{three}", "^\n{two}"), offsets: [0])
+}
+
+test "an insertion that keeps one neighbor can still split a change" {
+  hunks = prose_patch("Call the plumber at 10", "Call the plumber at 10\nBuy milk")
+  expect merge("Call the plumber at 10:30", hunks).0 == "Call the plumber at 10\nBuy milk:30"
+}
+
+test "a copy that stops short of the end only counts for a hunk that would be applied" {
+  raise = prose_patch("Amount to pay: 100", "Amount to pay: 200")
+  expect_conflict("Amount to pay: 200 today", raise, 15, 18)
+  expect_skipped("Amount to pay: 2000", [Hunk { ..raise[0], removal_budget: none }], offsets: [0])
+}
