@@ -135,6 +135,10 @@ Conflicts, and hunks that are already applied, are found first. Overlaps are the
 
 An edit at either end can have a look-alike at every size, and so can one in a run that reaches an end. To avoid that, use growth, and put a marker at both the start and the end of each version and the target. A marker has to be found nowhere else, and be a unit of its own. It only helps a hunk whose context reaches it, and the other limits above still apply.
 
+## Releasing your program
+- A program that says `must not panic` can't make patches, since the recursion has no proved limit. Stet refuses its calls of `apply` too. Say `must only panic explicitly` instead.
+- An `equal` that ignores case by building lowercase text, such as `unicode.lower(a) == unicode.lower(b)`, stops your release. For ASCII, use `a.equals_no_case_ascii(b)`, and for characters, compare their `unicode.lower_char`. For other text, store a lowercase key in each element beforehand, and compare the keys.
+
 ## Cost
 ### Making a patch
 - At worst, finding the edits takes time in proportion to the versions' length times the number of elements changed. That needs very repetitive data. Otherwise it's about (units removed) × (units inserted), and a pass over the versions for each doubling of the changes. So a long cut or paste is cheap, and two long, unrelated versions are not.
@@ -228,4 +232,4 @@ These hold for every call of `make_patch`. Their terms are in parts/making.stet 
 - That with room to grow and a marker at each end, a lone hunk is applied on its first try and skipped on its second, when the whole sequence has moved.
 - That passages which are cut or pasted far from other changes stay whole, where that's a tie.
 - An outcome's text.
-- That a program which uses the package can be released, and that the examples above print what they say (test/user.sh).
+- That a program which uses the package can be released, including in the ways that are advised above, and that the examples above print what they say (test/user.sh).

@@ -38,6 +38,44 @@ stet release
 test "$(out/main)" = "zero ONE new 2 three: applied at offset 1 with 1 error
 Two to 2"
 
+# These are the ways that README.md advises to limit panics and to ignore case.
+cat >src/main.stet <<'END'
+must only panic explicitly
+
+import scope/fuzzypatch { Growth }
+import unicode
+
+data Line { text: Text, key: Text }
+
+fn keyed(text: Str) -> List<Line> {
+  text.lines().map(line => Line { text: line, key: unicode.lower(line) })
+}
+
+fn patched<T: Copy>(original: [T], revised: [T], equal: pure fn(T, T) -> Bool) -> List<T> {
+  growth = Growth { largest_context: 9, distance: 9 }
+  hunks = fuzzypatch.make_patch(original, revised, equal, 1, 1, growth: growth)
+  fuzzypatch.apply(original, hunks, 9, equal, skip_applied: true).items
+}
+
+fn is_same_letter(a: Char, b: Char) -> Bool { unicode.lower_char(a) == unicode.lower_char(b) }
+
+fn main() {
+  for line in patched(keyed("Été\none"), keyed("ÉTÉ\ntwo"), (a, b) => a.key == b.key) {
+    Console.print(line.text)
+  }
+
+  for letter in patched("Éa".char_list(), "éb".char_list(), is_same_letter) {
+    Console.print("{letter}")
+  }
+}
+END
+
+stet release
+test "$(out/main)" = "Été
+two
+É
+b"
+
 # Releases the nth example in README.md.
 release_example() {
   awk -v n="$1" '/^```stet/ { inside = (++seen == n); next } inside && /^```/ { exit } inside' \
