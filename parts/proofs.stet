@@ -29,6 +29,8 @@ proof fn an_exact_match_is_no_conflict<T>(
 
   :rejected(:conflict(place)) = outcome else return
   if place.errors > 0 { return }
+
+  // With no errors, the context on each side is intact, so an insertion keeps its neighbors.
   no_errors_make_a_copy(hunk.before, target[hunk.expected() + place.offset..place.start], equal)
   prove every until in place.end..=target.size {
     if edit_distance(hunk.after, target[place.end..until], equal) == 0 {
