@@ -195,8 +195,17 @@ test "with room to grow, an edit is made on its first try and skipped on its sec
     once = fuzzypatch.apply(added + original, [hunk], distance, (a, b) => a == b, true)
     expect once.items == added + original[..made.position] + made.insert + original[end..]
     twice = fuzzypatch.apply(once.items, [hunk], distance, (a, b) => a == b, true)
-    expect twice.outcomes == [:rejected(:already_applied(offset))]
+    expect twice.outcomes == [:rejected(:already_applied(nearest_result(once.items, hunk)))]
   }
+}
+
+// An edit can leave two copies of its result, which growth doesn't prevent.
+fn nearest_result(target: [u8], hunk: Hunk<u8>) -> Int {
+  expected = hunk.position - hunk.before.size
+  edited = hunk.before + hunk.insert + hunk.after
+  starts = List.filled_by(target.size, at => at).filter(at => target[at..].starts_with(edited))
+  nearest = starts.min_by(at => (at - expected).abs()) else panic("the edit has been made")
+  nearest - expected
 }
 
 fn marked(letters: [Letter]) -> List<u8> {

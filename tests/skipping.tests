@@ -93,6 +93,12 @@ test "or if it contains all of the copy" {
   expect_applied("Oh, the cat", hunk(4, "", "Oh, ", "", "the"), "the cat", offset: -4)
 }
 
+test "an edit that leaves two copies of its result is skipped at the nearer" {
+  joining = hunk(4, "aa", "c", "", "aa")
+  expect_applied("..baaacaab", joining, "..baaaaab", offset: 2)
+  expect_skipped("..baaaaab", joining, offset: 1)
+}
+
 test "a copy that contains the match still counts" {
   expect_skipped("Oh, the cat sat down", hunk(11, " sat", "", " down", ""), offset: 4)
 }
