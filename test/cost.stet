@@ -2,7 +2,8 @@
 // may take much longer than filling in a plain table of edit distances would.
 import fuzzypatch { Hunk }
 import random
-import tasks
+import ./support/inputs { bases, draw_text }
+import ./support/jobs { Patcher }
 
 const rounds = 150
 const most_cells = 200_000_000
@@ -18,8 +19,6 @@ data Job {
   period: Size,  // The data repeats itself after this many elements.
   errors: Size,  // How many of every `size` elements have been overwritten.
 }
-
-data WrongResult { job: Job }
 
 // The table has a row for each element of the hunk, and only the columns that a match could use.
 fn Job.cells(self) -> Int { @size * (2 * @distance + 2 * @budget + 1) }
@@ -45,7 +44,7 @@ fn check(job: Job, edit rng: random.Rng) {
   margin = job.distance + 100
   start = margin + 10
   end = start + job.size
-  unit = List.filled_by(min(job.period, end + margin), _ => "ACGT".bytes[rng.below(4)])
+  unit = draw_text(edit rng, bases, min(job.period, end + margin))
   var original = List.filled_by(end + margin, i => unit[i % unit.size])
   for i, digit in "0123456789".bytes { original[margin + i] = digit }
   hunk = Hunk.from_edit(original, start, end, "x".bytes, 10, job.budget)
@@ -66,20 +65,14 @@ fn check(job: Job, edit rng: random.Rng) {
   }
 
   time_limit = time_to_start + time_for_1000_cells * (job.cells() / 1000)
-  started = Clock.monotonic()
-  patched = tasks.isolated(limits: tasks.Limits { cpu: :total(time_limit) }, () => {
-    fuzzypatch.apply(target, [hunk], job.distance, (a, b) => a == b)
-  })
-
-  Console.print("  {(Clock.monotonic() - started).ms()} ms of {time_limit.ms()}")
-  if patched.items != expected { fail WrongResult { job } }
+  patcher = Patcher { skip_applied: false, time_limit }
+  patcher.check("{job}", target, [hunk], job.distance, expected)
 }
 
 fn main() {
   var rng = random.new(1)
   for _ in 0..rounds {
     job = draw_job(edit rng)
-    Console.print("{job}")
     check(job, edit rng)
   }
 }

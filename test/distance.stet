@@ -1,8 +1,9 @@
 // Checks that once the distance covers the whole target, more costs nothing.
 import fuzzypatch { Growth, Hunk }
 import random
+import ./support/inputs { bases, draw_text, same }
+import ./support/jobs { WrongResult }
 
-data WrongResult { name: Text }
 data TooSlow { name: Text }
 
 const rounds = 24
@@ -12,17 +13,11 @@ const largest_distance = 1 << 56
 const tries = 5
 const timer_noise = 5ms
 
-fn same(a: u8, b: u8) -> Bool { a == b }
-
-fn random_bases(edit rng: random.Rng, size: Size) -> List<u8> {
-  List.filled_by(size, _ => "ACGT".bytes[rng.below(4)])
-}
-
 // The job is given a distance, and returns whether its result was right.
 fn time_of(name: Str, distance: Size, job: fn(Size) -> Bool) -> Duration {
-  started = Clock.monotonic()
-  if not job(distance) { fail WrongResult { name } }
-  Clock.monotonic() - started
+  (is_right, elapsed) = jobs.timed(() => job(distance))
+  if not is_right { fail WrongResult { name } }
+  elapsed
 }
 
 fn check(name: Str, enough: Size, job: fn(Size) -> Bool) {
@@ -36,7 +31,7 @@ fn check(name: Str, enough: Size, job: fn(Size) -> Bool) {
 }
 
 fn hunks_with_one_error(edit rng: random.Rng) {
-  original = random_bases(edit rng, 1_000_000)
+  original = draw_text(edit rng, bases, 1_000_000)
   var hunks = List<Hunk<u8>>(), target = copy original
   for at in 25_000..original.size by 50_000 {
     hunks.push(Hunk.from_edit(original, at, at + 1, "x".bytes, 20, 4))
@@ -55,7 +50,7 @@ fn hunks_with_one_error(edit rng: random.Rng) {
 // The hunk may be short or long, and intact, changed or lost. It's expected anywhere in the target,
 // or past its end.
 fn drawn_hunk(edit rng: random.Rng) {
-  original = random_bases(edit rng, 100_000)
+  original = draw_text(edit rng, bases, 100_000)
   (at, context) = (200 + rng.below(original.size - 400), [20, 100][rng.below(2)])
   (errors, skip_applied) = ([0, 1, 9][rng.below(3)], rng.below(2) == 0)
   made = Hunk.from_edit(original, at, at + 1, "x".bytes, context, rng.below(5))

@@ -1,42 +1,12 @@
 // Patches large and awkward inputs, checks the results, and prints how long each took.
 import fuzzypatch { Hunk }
 import random
-import tasks
-
-data WrongResult { name: Text }
+import ./support/inputs { overwritten, random_bases }
+import ./support/jobs { Patcher }
 
 // In the gate, which doesn't optimize, the slowest job takes up to 18 s and the others under 10 s.
-const usual_time_limit = 30s
-const slowest_time_limit = 60s
-
-fn random_bases(seed: u64, size: Size) -> List<u8> {
-  var rng = random.new(seed)
-  List.filled_by(size, _ => "ACGT".bytes[rng.below(4)])
-}
-
-fn check(
-  name: Str,
-  target: [u8],
-  hunks: [Hunk<u8>],
-  distance: Size,
-  expected: [u8],
-  time_limit: Duration = usual_time_limit,
-) {
-  started = Clock.monotonic()
-  patched = tasks.isolated(limits: tasks.Limits { cpu: :total(time_limit) }, () => {
-    fuzzypatch.apply(target, hunks, distance, (a, b) => a == b)
-  })
-
-  Console.print("{name}: {(Clock.monotonic() - started).ms()} ms")
-  if patched.items != expected { fail WrongResult { name } }
-}
-
-// Changes the bases at `first` and at every `step` after it.
-fn overwritten(bases: [u8], first: Size, step: Size, base: u8) -> List<u8> {
-  var changed = copy bases
-  for at in first..changed.size by step { changed[at] = base }
-  changed
-}
+const patcher = Patcher { skip_applied: false, time_limit: 30s }
+const patient_patcher = Patcher { ..patcher, time_limit: 60s }
 
 fn many_hunks(original: [u8]) {
   var hunks = List<Hunk<u8>>()
@@ -46,18 +16,15 @@ fn many_hunks(original: [u8]) {
 
   hunks.reverse()
 
-  shifted = random_bases(2, 300) + original
-  mutated = overwritten(shifted, 45, 100, '-')
-  check("100,000 hunks, no drift", original, hunks, 500, overwritten(original, 50, 100, 'x'))
-  check("100,000 hunks, moved by 300", shifted, hunks, 500, overwritten(shifted, 350, 100, 'x'))
-  check(
-    "100,000 hunks, moved and mutated",
-    mutated,
-    hunks,
-    500,
-    overwritten(mutated, 350, 100, 'x'),
-    slowest_time_limit,
-  )
+  patched = overwritten(original, 50, 100, 'x')
+  patcher.check("100,000 hunks, no drift", original, hunks, 500, patched)
+
+  added = random_bases(2, 300)
+  patcher.check("100,000 hunks, moved by 300", added + original, hunks, 500, added + patched)
+
+  mutated = overwritten(added + original, 45, 100, '-')
+  expected = overwritten(mutated, 350, 100, 'x')
+  patient_patcher.check("100,000 hunks, moved and mutated", mutated, hunks, 500, expected)
 }
 
 // Its context ends in elements that match nothing, so it has just that many errors where it is.
@@ -77,7 +44,13 @@ fn rival_pairs(original: [u8]) {
   }
 
   rng.shuffle(edit hunks)
-  check("a million hunks, in rival pairs", original, hunks, 0, overwritten(original, 10, 20, 'x'))
+  patcher.check(
+    "a million hunks, in rival pairs",
+    original,
+    hunks,
+    0,
+    overwritten(original, 10, 20, 'x'),
+  )
 }
 
 // Every insertion is in the way of every removal.
@@ -89,7 +62,7 @@ fn pile_of_rivals(original: [u8]) {
   }
 
   expected = original[..10] + List.filled(500_000, u8('x')) + original[10..]
-  check("a million hunks, all at one place", original, hunks, 0, expected)
+  patcher.check("a million hunks, all at one place", original, hunks, 0, expected)
 }
 
 fn wide_search(original: [u8]) {
@@ -97,20 +70,26 @@ fn wide_search(original: [u8]) {
   hunk = Hunk { ..Hunk.from_edit(original, at, at + 1, "x".bytes, 30, 4), position: 30 }
   target = overwritten(original, at - 5, original.size, '-')
   expected = overwritten(target, at, target.size, 'x')
-  check("one hunk, searched for in all 10 million", target, [hunk], target.size, expected)
+  patcher.check("one hunk, searched for in all 10 million", target, [hunk], target.size, expected)
 }
 
 fn long_hunk(original: [u8]) {
   hunk = Hunk.from_edit(original, 1000, 1_001_000, "x".bytes, 20, 1000)
   target = overwritten(original[77..], 5000, 20_000, '-')
   expected = target[..923] + "x".bytes + target[1_000_923..]
-  check("a hunk of a million, with 50 errors", target, [hunk], 1000, expected)
+  patcher.check("a hunk of a million, with 50 errors", target, [hunk], 1000, expected)
 
   strict = Hunk { ..hunk, removal_budget: 49 }
-  check("the same, as a conflict", target, [strict], 1000, target)
+  patcher.check("the same, as a conflict", target, [strict], 1000, target)
 
   stranger = Hunk.from_edit(random_bases(3, 10_000), 0, 10_000, [], 0, 1000)
-  check("a hunk of 10,000 that misses a budget of 1,000", original, [stranger], 1000, original)
+  patcher.check(
+    "a hunk of 10,000 that misses a budget of 1,000",
+    original,
+    [stranger],
+    1000,
+    original,
+  )
 }
 
 // Every element of the window has to be compared with every element of the hunk.
@@ -119,21 +98,21 @@ fn repetitive_data() {
   hunk = Hunk { position: 500, remove: "C".bytes + target[..999], budget: 1 }
 
   // The C counts as deleted and not as substituted, since that removes less.
-  check("a hunk of 1,000 in a run of 100,000", target, [hunk], target.size, target[999..])
+  patcher.check("a hunk of 1,000 in a run of 100,000", target, [hunk], target.size, target[999..])
 }
 
 // Someone else has already deleted what the hunk removes.
 fn generous_budget(original: [u8]) {
   hunk = Hunk.from_edit(original, 1000, 51_000, [], 20, 12_500)
   target = original[..1000] + original[51_000..200_000]
-  check("a hunk of 50,000 that misses a budget of 12,500", target, [hunk], 1000, target)
+  patcher.check("a hunk of 50,000 that misses a budget of 12,500", target, [hunk], 1000, target)
 }
 
 fn moved_padding() {
   padded = random_bases(4, 100) + List.filled(2_000_000, u8(0))
   hunk = Hunk.from_edit(padded, 100, 1_000_100, "x".bytes, 20, 0)
   expected = padded[5..100] + "x".bytes + padded[1_000_100..]
-  check("a hunk of a million zeros, moved by 5", padded[5..], [hunk], padded.size, expected)
+  patcher.check("a hunk of a million zeros, moved by 5", padded[5..], [hunk], padded.size, expected)
 }
 
 fn main() {

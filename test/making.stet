@@ -1,14 +1,12 @@
 // Makes patches from large and awkward versions, checks them, and prints how long each took.
 import fuzzypatch { Growth }
 import random
-import tasks
-
-data WrongResult { name: Text }
+import ./support/inputs { bases, random_bases, random_text, same }
+import ./support/jobs { WrongResult }
 
 // This is about ten times what the slowest job should take.
 const time_limit = 40s
 
-const bases = "ACGT"
 const prose = "abcdefghijklmnopqrstuvwxyz     "
 
 data Job {
@@ -19,8 +17,7 @@ data Job {
 }
 
 fn check(job: Job, original: [u8], revised: [u8]) {
-  started = Clock.monotonic()
-  hunks = tasks.isolated(limits: tasks.Limits { cpu: :total(time_limit) }, () => {
+  hunks = jobs.run(job.name, time_limit, () => {
     if job.has_words {
       fuzzypatch.make_patch(
         original,
@@ -36,7 +33,6 @@ fn check(job: Job, original: [u8], revised: [u8]) {
     }
   })
 
-  Console.print("{job.name}: {(Clock.monotonic() - started).ms()} ms")
   changed = hunks.sum(hunk => hunk.remove.size + hunk.insert.size)
   if fuzzypatch.apply(original, hunks, 500, same).items != revised
       or (job.most_changed is some(most) and changed > most) {
@@ -44,13 +40,7 @@ fn check(job: Job, original: [u8], revised: [u8]) {
   }
 }
 
-fn same(a: u8, b: u8) -> Bool { a == b }
 fn is_space(byte: u8) -> Bool { byte == ' ' }
-
-fn random_text(seed: u64, letters: Str, size: Size) -> List<u8> {
-  var rng = random.new(seed)
-  List.filled_by(size, _ => letters.bytes[rng.below(letters.size)])
-}
 
 // Returns a copy with scattered substitutions, insertions and deletions.
 fn mutated(original: [u8], letters: Str, changes: Size) -> List<u8> {
@@ -68,7 +58,7 @@ fn mutated(original: [u8], letters: Str, changes: Size) -> List<u8> {
 }
 
 fn genome() {
-  original = random_text(1, bases, 10_000_000)
+  original = random_bases(1, 10_000_000)
   growth = Growth { largest_context: 200, distance: 500 }
   job = Job { name: "10 million bases, 1,000 changes", growth, most_changed: 2000 }
   check(job, original, mutated(original, bases, 1000))

@@ -1,36 +1,10 @@
 // Patches large inputs with `skip_applied`, checks the results, and prints how long each took.
 import fuzzypatch { Hunk }
-import random
-import tasks
+import ./support/inputs { overwritten, random_bases, same }
+import ./support/jobs { Patcher }
 
-data WrongResult { name: Text }
-
-// This is about ten times what the slowest job takes in the gate, which doesn't optimize.
-const time_limit = 30s
-
-fn same(a: u8, b: u8) -> Bool { a == b }
-
-fn random_bases(seed: u64, size: Size) -> List<u8> {
-  var rng = random.new(seed)
-  List.filled_by(size, _ => "ACGT".bytes[rng.below(4)])
-}
-
-fn check(name: Str, target: [u8], hunks: [Hunk<u8>], distance: Size, expected: [u8]) {
-  started = Clock.monotonic()
-  patched = tasks.isolated(limits: tasks.Limits { cpu: :total(time_limit) }, () => {
-    fuzzypatch.apply(target, hunks, distance, same, skip_applied: true)
-  })
-
-  Console.print("{name}: {(Clock.monotonic() - started).ms()} ms")
-  if patched.items != expected { fail WrongResult { name } }
-}
-
-// Changes the bases at `first` and at every `step` after it.
-fn overwritten(bases: [u8], first: Size, step: Size, base: u8) -> List<u8> {
-  var changed = copy bases
-  for at in first..changed.size by step { changed[at] = base }
-  changed
-}
+// The limit is about ten times what the slowest job takes in the gate, which doesn't optimize.
+const patcher = Patcher { skip_applied: true, time_limit: 30s }
 
 fn substitutions(original: [u8], step: Size) -> List<Hunk<u8>> {
   var hunks = List<Hunk<u8>>()
@@ -43,12 +17,12 @@ fn substitutions(original: [u8], step: Size) -> List<Hunk<u8>> {
 
 fn nothing_to_skip(original: [u8]) {
   many = substitutions(original, 100)
-  check("100,000 hunks, no drift", original, many, 500, overwritten(original, 50, 100, 'x'))
+  patcher.check("100,000 hunks, no drift", original, many, 500, overwritten(original, 50, 100, 'x'))
 
   hunks = substitutions(original, 1000)
   shifted = random_bases(2, 300) + original
   mutated = overwritten(shifted, 345, 1000, '-')
-  check(
+  patcher.check(
     "10,000 hunks, moved and mutated",
     mutated,
     hunks,
@@ -57,7 +31,7 @@ fn nothing_to_skip(original: [u8]) {
   )
 
   // Looking for each hunk's result in the whole of this distance would run out of time.
-  check(
+  patcher.check(
     "10,000 hunks, moved by 300",
     shifted,
     hunks,
@@ -75,11 +49,11 @@ fn replays(original: [u8]) {
   }
 
   once = random_bases(2, 300) + fuzzypatch.apply(original, hunks, 0, same).items
-  check("10,000 hunks, replayed and moved by 300", once, hunks, 500, once)
+  patcher.check("10,000 hunks, replayed and moved by 300", once, hunks, 500, once)
 
   paste = Hunk.from_edit(original, 1000, 1000, random_bases(7, 1_000_000), 20, 20)
   pasted = original[77..1000] + paste.insert + original[1000..]
-  check("a paste of a million, replayed", pasted, [paste], 1000, pasted)
+  patcher.check("a paste of a million, replayed", pasted, [paste], 1000, pasted)
 }
 
 fn main() {
