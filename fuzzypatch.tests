@@ -1,20 +1,4 @@
-fn hunk(
-  position: Size,
-  before: Str,
-  remove: Str,
-  insert: Str,
-  after: Str,
-  budget: Size = 0,
-) -> Hunk<u8> {
-  Hunk {
-    position,
-    before: copy before.bytes,
-    remove: copy remove.bytes,
-    insert: copy insert.bytes,
-    after: copy after.bytes,
-    budget,
-  }
-}
+import ./tests/helpers { hunk, patch }
 
 fn replacing(
   original: Str,
@@ -26,64 +10,65 @@ fn replacing(
   Hunk.from_edit(original.bytes, start, end, insert.bytes, 4, 2, removal_budget)
 }
 
-fn patch(target: Str, hunks: [Hunk<u8>], distance: Size = 0) -> Patched<u8> {
-  apply(target.bytes, hunks, distance, (a, b) => a == b)
-}
-
-fn text(patched: Patched<u8>) -> Text { patched.items.utf8_lossy() }
-
 test "hunks replace, insert and remove, in any order, and may share context" {
-  patched = patch("the cat sat down", [
+  hunks = [
     hunk(11, "sat", " down", "", ""),
     hunk(4, "the ", "cat", "dog", " sat"),
     hunk(0, "", "", "and ", "the cat"),
-  ])
+  ]
 
-  expect text(patched) == "and the dog sat"
+  patched = patch("the cat sat down", hunks, distance: 0)
+  expect patched.text == "and the dog sat"
   expect patched.order == [2, 1, 0]
 }
 
 test "a hunk that doesn't match changes nothing" {
-  patched = patch("the cat sat", [hunk(4, "the ", "cow", "dog", ""), hunk(8, "", "s", "m", "at")])
-  expect text(patched) == "the cat mat"
+  patched = patch(
+    "the cat sat",
+    [hunk(4, "the ", "cow", "dog", ""), hunk(8, "", "s", "m", "at")],
+    distance: 0,
+  )
+  expect patched.text == "the cat mat"
   expect patched.outcomes[0] == :rejected(:no_match)
 }
 
 test "of two exact edits that overlap, the one that comes first in the sequence is applied" {
-  patched = patch("abcdef", [hunk(2, "", "cde", "Y", ""), hunk(1, "", "bc", "X", "")])
-  expect text(patched) == "aXdef"
+  patched = patch("abcdef", [hunk(2, "", "cde", "Y", ""), hunk(1, "", "bc", "X", "")], distance: 0)
+  expect patched.text == "aXdef"
   expect patched.outcomes[0] == :rejected(:overlaps(1))
 }
 
 test "a hunk that was rejected for an overlap doesn't block the next" {
   hunks = [hunk(0, "", "ab", "X", ""), hunk(1, "", "bcd", "Y", ""), hunk(3, "", "de", "Z", "")]
-  expect text(patch("abcdef", hunks)) == "XcZf"
+  expect patch("abcdef", hunks, distance: 0).text == "XcZf"
 }
 
 test "an insertion may touch a removal, but can't be inside it" {
-  patched = patch("abcd", [
+  hunks = [
     hunk(3, "", "", ">", ""),
     hunk(1, "", "bc", "X", ""),
     hunk(2, "", "", "!", ""),
     hunk(1, "", "", "<", ""),
-  ])
+  ]
 
-  expect text(patched) == "a<X>d"
+  patched = patch("abcd", hunks, distance: 0)
+  expect patched.text == "a<X>d"
   expect patched.outcomes[2] == :rejected(:overlaps(1))
 }
 
 test "insertions at one position keep the patch's order" {
-  expect text(patch("", [hunk(0, "", "", "b", ""), hunk(0, "", "", "a", "")])) == "ba"
+  expect patch("", [hunk(0, "", "", "b", ""), hunk(0, "", "", "a", "")], distance: 0).text == "ba"
 }
 
 test "an empty patch changes nothing" {
-  expect patch("abc", []) == Patched { items: copy "abc".bytes, outcomes: [], order: [] }
+  patched = patch("abc", [], distance: 0)
+  expect patched.text == "abc" and patched.outcomes == [] and patched.order == []
 }
 
 test "a hunk follows its context, and reports its offset and errors" {
   cat = hunk(4, "the ", "cat", "dog", " sat", budget: 2)
   patched = patch("and then the cart sit down", [cat], distance: 9)
-  expect text(patched) == "and then the dog sit down"
+  expect patched.text == "and then the dog sit down"
   expect patched.outcomes == [:applied(Placement { offset: 9, errors: 2, start: 13, end: 17 })]
 }
 
@@ -94,27 +79,27 @@ test "an offset is negative if the hunk has moved back" {
 
 test "each hunk has its own budget" {
   hunks = [hunk(0, "", "one", "1", " ", budget: 0), hunk(4, " ", "two", "2", ".", budget: 1)]
-  patched = patch("ome tvo.", hunks)
-  expect text(patched) == "ome 2."
+  patched = patch("ome tvo.", hunks, distance: 0)
+  expect patched.text == "ome 2."
   expect patched.outcomes[0] == :rejected(:no_match)
 }
 
 test "a hunk that's too far past the end is out of range" {
   late = hunk(9, "", "", "!", "")
   expect patch("abc", [late], distance: 5).outcomes == [:rejected(:out_of_range)]
-  expect text(patch("abc", [late], distance: 6)) == "abc!"
+  expect patch("abc", [late], distance: 6).text == "abc!"
 }
 
 test "so is one whose context would begin too far before the start" {
   early = hunk(0, "ab", "c", "X", "")
   expect patch("abc", [early], distance: 1).outcomes == [:rejected(:out_of_range)]
-  expect text(patch("abc", [early], distance: 2)) == "abX"
+  expect patch("abc", [early], distance: 2).text == "abX"
 }
 
 test "two hunks that drift onto one place aren't both applied" {
   hunks = [hunk(9, "<", "cat", "cow", ">"), hunk(1, "<", "cat", "dog", ">")]
   patched = patch("<cat>", hunks, distance: 9)
-  expect text(patched) == "<dog>"
+  expect patched.text == "<dog>"
   expect patched.outcomes[0] == :rejected(:overlaps(1))
 }
 
@@ -125,14 +110,14 @@ fn bin_edits() -> List<Hunk<u8>> {
 
 test "a stray hunk doesn't displace one that matches exactly" {
   patched = patch("bin 2: 10 kg;", bin_edits(), distance: 50)
-  expect text(patched) == "bin 2: 40 kg;"
+  expect patched.text == "bin 2: 40 kg;"
   expect patched.outcomes
     == [:rejected(:overlaps(1)), :applied(Placement { offset: -14, errors: 0, start: 7, end: 9 })]
 }
 
 test "with equal errors, the edit that came first wins" {
   patched = patch("bin 3: 10 kg;", bin_edits(), distance: 50)
-  expect text(patched) == "bin 3: 25 kg;"
+  expect patched.text == "bin 3: 25 kg;"
   expect patched.outcomes
     == [:applied(Placement { offset: 0, errors: 1, start: 7, end: 9 }), :rejected(:overlaps(0))]
 }
@@ -145,7 +130,7 @@ test "a hunk that lost to a better match doesn't block a worse one, or name it" 
   ]
 
   patched = patch("abcdefghijklmnop", hunks, distance: 50)
-  expect text(patched) == "ab1gh3lmnop"
+  expect patched.text == "ab1gh3lmnop"
   expect patched.order == [0, 2]
   expect patched.outcomes[1] == :rejected(:overlaps(2))
 }
@@ -158,21 +143,21 @@ test "of the better matches in its way, a rejection names the first in the resul
   ]
 
   patched = patch("abcdefghijklmnop", hunks, distance: 50)
-  expect text(patched) == "ab3efgh2klmnop"
+  expect patched.text == "ab3efgh2klmnop"
   expect patched.order == [2, 1]
   expect patched.outcomes[0] == :rejected(:overlaps(2))
 }
 
 test "insertions that drift together keep their original order" {
   hunks = [hunk(3, "", "", "2", "cd"), hunk(2, "ab", "", "1", "")]
-  expect text(patch("abcd", hunks, distance: 1)) == "ab12cd"
+  expect patch("abcd", hunks, distance: 1).text == "ab12cd"
 }
 
 test "an insertion stays ahead of a replacement whose elements have already gone" {
   big = hunk(4, "the ", "", "big ", "cat sat", budget: 3)
   dog = hunk(4, "the ", "cat", "dog", " sat", budget: 3)
-  expect text(patch("the  sat", [big, dog])) == "the big dog sat"
-  expect text(patch("the  sat", [dog, big])) == "the big dog sat"
+  expect patch("the  sat", [big, dog], distance: 0).text == "the big dog sat"
+  expect patch("the  sat", [dog, big], distance: 0).text == "the big dog sat"
 }
 
 fn raise(removal_budget: Size?) -> Hunk<u8> {
@@ -181,7 +166,7 @@ fn raise(removal_budget: Size?) -> Hunk<u8> {
 
 test "a hunk that's over its removal budget is a conflict, and changes nothing" {
   patched = patch("pay 900 now", [raise(removal_budget: 0)], distance: 50)
-  expect text(patched) == "pay 900 now"
+  expect patched.text == "pay 900 now"
   expect patched.outcomes
     == [:rejected(:conflict(Placement { offset: 0, errors: 1, start: 4, end: 7 }))]
   expect "{patched.outcomes[0]}" == "rejected: conflicts with a change at 4..7"
@@ -189,19 +174,19 @@ test "a hunk that's over its removal budget is a conflict, and changes nothing" 
 
 test "within its removal budget, or with none, a hunk overwrites a change" {
   for change in [raise(1), raise(1 << 56), raise(none)] {
-    expect text(patch("pay 900 now", [change], distance: 50)) == "pay 200 now"
+    expect patch("pay 900 now", [change], distance: 50).text == "pay 200 now"
   }
 }
 
 test "drift in the context, or beside the removal, is no conflict" {
   start = each("Pay ", "pay $")
   patched = patch("{start}100 now", [raise(removal_budget: 0)], distance: 50)
-  expect text(patched) == "{start}200 now"
+  expect patched.text == "{start}200 now"
   expect patched.outcomes[0] is :applied(place) and place.errors == 1
 }
 
 test "an element that drifted in beside the removal is kept, even if it repeats the last" {
-  expect text(patch("pay 1000 now", [raise(removal_budget: 0)], distance: 50)) == "pay 2000 now"
+  expect patch("pay 1000 now", [raise(removal_budget: 0)], distance: 50).text == "pay 2000 now"
 }
 
 test "a hunk that has no place keeps that reason, whatever its removal budget" {
@@ -219,14 +204,14 @@ test "a conflict isn't moved to a place where it would have none" {
 test "a conflict blocks no other hunk" {
   hunks = [raise(removal_budget: 0), replacing("pay 100 now", 6, 7, "5", removal_budget: 0)]
   patched = patch("pay 900 now", hunks, distance: 50)
-  expect text(patched) == "pay 905 now"
+  expect patched.text == "pay 905 now"
   expect patched.outcomes[0] is :rejected(:conflict(_))
   expect patched.outcomes[1] is :applied(place) and place.errors == 1
 }
 
 test "a changed element at an edge with no context is left, unless that's a conflict" {
   dog = replacing("the cat", 4, 7, "dog")
-  expect text(patch("the cab", [dog], distance: 50)) == "the dogb"
+  expect patch("the cab", [dog], distance: 50).text == "the dogb"
   expect patch("the cab", [Hunk { ..dog, removal_budget: 0 }], distance: 50).outcomes
     == [:rejected(:conflict(Placement { offset: 0, errors: 1, start: 4, end: 6 }))]
 }
@@ -234,7 +219,7 @@ test "a changed element at an edge with no context is left, unless that's a conf
 test "the largest positions, distances and budgets don't overflow" {
   largest = 1 << 56
   patched = patch("a cat", [hunk(largest, "a ", "cut", "dog", "", largest)], distance: largest)
-  expect text(patched) == "a dog"
+  expect patched.text == "a dog"
 }
 
 test "the target keeps its own copies of the context, whatever counts as equal" {

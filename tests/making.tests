@@ -1,22 +1,7 @@
 // Makes patches from pairs of versions, as a user of the package would.
-import fuzzypatch { Growth, Hunk, Patched, Placement }
-
-// A hunk's position, before, remove, insert and after.
-type Written = (Int, Text, Text, Text, Text)
-
-fn written(hunks: [Hunk<u8>]) -> List<Written> {
-  hunks.map(
-    hunk => (
-      hunk.position,
-      hunk.before.utf8_lossy(),
-      hunk.remove.utf8_lossy(),
-      hunk.insert.utf8_lossy(),
-      hunk.after.utf8_lossy(),
-    )
-  )
-}
-
-fn same(a: u8, b: u8) -> Bool { a == b }
+import fuzzypatch { Growth, Hunk, Placement }
+import ./helpers { Written, patch, written }
+import ../test/support/inputs { same }
 
 fn by_letters(original: Str, revised: Str, removal_budget: Size? = none) -> List<Hunk<u8>> {
   fuzzypatch.make_patch(original.bytes, revised.bytes, same, 4, 2, removal_budget)
@@ -24,10 +9,6 @@ fn by_letters(original: Str, revised: Str, removal_budget: Size? = none) -> List
 
 fn by_words(original: Str, revised: Str, removal_budget: Size? = none) -> List<Hunk<u8>> {
   fuzzypatch.make_patch(original.bytes, revised.bytes, same, 4, 2, removal_budget, b => b == ' ')
-}
-
-fn patch(target: Str, hunks: [Hunk<u8>]) -> Patched<u8> {
-  fuzzypatch.apply(target.bytes, hunks, 50, same)
 }
 
 test "each edit is a hunk, with its context from the old version" {
@@ -52,7 +33,7 @@ test "with separators a whole word is replaced, so someone else's change to it i
 
   hunks = by_words("pay 100 now", "pay 200 now", 0)
   expect written(hunks) == [(4, "pay ", "100", "200", " now")]
-  expect patch("pay 150 now", hunks).outcomes
+  expect patch("pay 150 now", hunks, 50).outcomes
     == [:rejected(:conflict(Placement { offset: 0, errors: 1, start: 4, end: 7 }))]
 }
 
@@ -63,7 +44,7 @@ test "words that are run together are one edit" {
 test "a short hunk gets a smaller budget, so it doesn't match just anywhere" {
   hunks = by_letters("Hi", "Hi!")
   expect written(hunks) == [(2, "Hi", "", "!", "")] and hunks[0].budget == 1
-  expect patch("Yo", hunks).outcomes == [:rejected(:no_match)]
+  expect patch("Yo", hunks, 50).outcomes == [:rejected(:no_match)]
 }
 
 test "kept elements stay as the old version had them" {
@@ -76,7 +57,7 @@ test "kept elements stay as the old version had them" {
   )
 
   expect written(hunks) == [(6, "d ca", "t", "b", "")]
-  expect patch("Red cat", hunks).items.utf8_lossy() == "Red cab"
+  expect patch("Red cat", hunks, 50).text == "Red cab"
 }
 
 test "elements may own memory or borrow it" {
@@ -145,9 +126,12 @@ test "context grows until the hunk has no rival within twice the distance" {
 }
 
 test "a hunk that has grown changes the right one of two like lines" {
-  patched =
-    patch("Stock list: {stock}", restocked(Growth { largest_context: 20, distance: each(7, 50) }))
-  expect patched.items.utf8_lossy() == "Stock list: A: qty 10 kg; B: qty 25 kg;"
+  patched = patch(
+    "Stock list: {stock}",
+    restocked(Growth { largest_context: 20, distance: each(7, 50) }),
+    50,
+  )
+  expect patched.text == "Stock list: A: qty 10 kg; B: qty 25 kg;"
   expect patched.outcomes == [:applied(Placement { offset: 12, errors: 0, start: 33, end: 35 })]
 }
 

@@ -1,43 +1,15 @@
 // Skips hunks that have already been applied, as a user of the package would.
-import fuzzypatch { Hunk, Outcome, Placement }
+import fuzzypatch { Hunk, Placement }
+import ./helpers { hunk, patch_skipping, skipped }
+import ../test/support/inputs { same }
 
-fn hunk(position: Size, before: Str, remove: Str, insert: Str, after: Str) -> Hunk<u8> {
-  Hunk {
-    position,
-    before: copy before.bytes,
-    remove: copy remove.bytes,
-    insert: copy insert.bytes,
-    after: copy after.bytes,
-    budget: 4,
-  }
-}
-
-fn same(a: u8, b: u8) -> Bool { a == b }
-
-fn patch(target: Str, hunks: [Hunk<u8>], distance: Size = 50) -> (Text, List<Outcome>) {
-  patched = fuzzypatch.apply(target.bytes, hunks, distance, same, skip_applied: true)
-  (patched.items.utf8_lossy(), patched.outcomes)
-}
-
-fn skipped(offset: Int) -> Outcome { :rejected(:already_applied(offset)) }
-
-fn expect_skipped(target: Str, change: Hunk<u8>, offset: Int, distance: Size = 50) {
-  (text, outcomes) = patch(target, [change], distance)
-  expect text == target and outcomes == [skipped(offset)]
-}
-
-fn expect_applied(target: Str, change: Hunk<u8>, expected: Str, offset: Int, errors: Size = 0) {
-  (text, outcomes) = patch(target, [change])
-  expect text == expected
-  expect outcomes[0] is :applied(place) and place.offset == offset and place.errors == errors
-}
-
-fn oat() -> Hunk<u8> { hunk(4, "buy ", "", "oat ", "milk") }
-fn raise() -> Hunk<u8> { hunk(4, "pay ", "100", "200", " now") }
+fn oat() -> Hunk<u8> { hunk(4, "buy ", "", "oat ", "milk", budget: 4) }
+fn raise() -> Hunk<u8> { hunk(4, "pay ", "100", "200", " now", budget: 4) }
 
 test "an insertion isn't repeated, whatever its budget" {
-  expect_applied("buy milk", oat(), "buy oat milk", offset: 0)
-  expect_skipped("buy oat milk", Hunk { ..oat(), budget: each(4, 0) }, offset: 0)
+  patch_skipping("buy milk", [oat()], 50).expect_applied("buy oat milk", offset: 0)
+  patch_skipping("buy oat milk", [Hunk { ..oat(), budget: each(4, 0) }], 50)
+    .expect_skipped(offsets: [0])
 }
 
 test "nothing is skipped unless that's asked for" {
@@ -46,19 +18,21 @@ test "nothing is skipped unless that's asked for" {
 }
 
 test "the result has to be within the distance" {
-  expect_skipped("Go buy oat milk", oat(), offset: 3, distance: each(50, 3))
-  expect patch("Go buy oat milk", [oat()], distance: 2).1 == [:rejected(:no_match)]
-  expect patch("buy oat milk", [Hunk { ..oat(), position: 99 }]).1 == [:rejected(:out_of_range)]
+  patch_skipping("Go buy oat milk", [oat()], distance: each(50, 3)).expect_skipped(offsets: [3])
+  expect patch_skipping("Go buy oat milk", [oat()], distance: 2).outcomes == [:rejected(:no_match)]
+  expect patch_skipping("buy oat milk", [Hunk { ..oat(), position: 99 }], 50).outcomes
+    == [:rejected(:out_of_range)]
 }
 
 test "a result that has since been changed isn't recognized" {
-  expect_applied("buy oat silk", oat(), "buy oat oat silk", offset: 0, errors: 4)
+  patch_skipping("buy oat silk", [oat()], 50)
+    .expect_applied("buy oat oat silk", offset: 0, errors: 4)
 }
 
 test "the very same change is no conflict, but another is" {
   strict = Hunk { ..raise(), removal_budget: 0 }
-  expect_skipped("pay 200 now", strict, offset: 0)
-  expect patch("pay 150 now", [strict]).1
+  patch_skipping("pay 200 now", [strict], 50).expect_skipped(offsets: [0])
+  expect patch_skipping("pay 150 now", [strict], 50).outcomes
     == [:rejected(:conflict(Placement { offset: 0, errors: 1, start: 4, end: 7 }))]
 }
 
@@ -72,61 +46,67 @@ test "the caller's equality finds the copy, and is given the result's element fi
 }
 
 test "a hunk that's skipped blocks no other" {
-  (text, outcomes) = patch("pay 200 now", [raise(), hunk(4, "pay ", "100", "300", " now")])
-  expect text == "pay 300 now"
-  expect outcomes == [skipped(0), :applied(Placement { offset: 0, errors: 1, start: 4, end: 7 })]
+  patched =
+    patch_skipping("pay 200 now", [raise(), hunk(4, "pay ", "100", "300", " now", budget: 4)], 50)
+  expect patched.text == "pay 300 now"
+  expect patched.outcomes
+    == [skipped(0), :applied(Placement { offset: 0, errors: 1, start: 4, end: 7 })]
 }
 
 test "an exact match only wins if it's nearer than the nearest copy" {
-  restock = hunk(21, "qty ", "10", "25", " kg;")
-  expect_skipped("A: qty 10 kg; B: qty 25 kg;", restock, offset: 0)
-  expect_applied("# A: qty 25 kg; B: qty 10 kg;", restock, "# A: qty 25 kg; B: qty 25 kg;", 2)
-  expect_skipped("Stock: A: qty 25 kg; B: qty 25 kg;", restock, offset: -7)
-  expect_skipped("Stock: A: qty 25 kg; B: qty 10 kg;", restock, offset: -7)
-  expect_skipped("Stock: A: qty 10 kg; B: qty 25 kg;", restock, offset: 7)
+  restock = hunk(21, "qty ", "10", "25", " kg;", budget: 4)
+  patch_skipping("A: qty 10 kg; B: qty 25 kg;", [restock], 50).expect_skipped(offsets: [0])
+  patch_skipping("# A: qty 25 kg; B: qty 10 kg;", [restock], 50)
+    .expect_applied("# A: qty 25 kg; B: qty 25 kg;", offset: 2)
+  patch_skipping("Stock: A: qty 25 kg; B: qty 25 kg;", [restock], 50).expect_skipped(offsets: [-7])
+  patch_skipping("Stock: A: qty 25 kg; B: qty 10 kg;", [restock], 50).expect_skipped(offsets: [-7])
+  patch_skipping("Stock: A: qty 10 kg; B: qty 25 kg;", [restock], 50).expect_skipped(offsets: [7])
 }
 
 test "or if it contains all of the copy" {
-  trim = hunk(11, " sat", " down", "", "")
-  expect_applied("Oh, the cat sat down", trim, "Oh, the cat sat", offset: 4)
-  expect_skipped("Oh, the cat sat", trim, offset: 4)
-  expect_applied("Oh, the cat", hunk(4, "", "Oh, ", "", "the"), "the cat", offset: -4)
+  trim = hunk(11, " sat", " down", "", "", budget: 4)
+  patch_skipping("Oh, the cat sat down", [trim], 50).expect_applied("Oh, the cat sat", offset: 4)
+  patch_skipping("Oh, the cat sat", [trim], 50).expect_skipped(offsets: [4])
+  patch_skipping("Oh, the cat", [hunk(4, "", "Oh, ", "", "the", budget: 4)], 50)
+    .expect_applied("the cat", offset: -4)
 }
 
 test "an edit that leaves two copies of its result is skipped at the nearer" {
-  joining = hunk(4, "aa", "c", "", "aa")
-  expect_applied("..baaacaab", joining, "..baaaaab", offset: 2)
-  expect_skipped("..baaaaab", joining, offset: 1)
+  joining = hunk(4, "aa", "c", "", "aa", budget: 4)
+  patch_skipping("..baaacaab", [joining], 50).expect_applied("..baaaaab", offset: 2)
+  patch_skipping("..baaaaab", [joining], 50).expect_skipped(offsets: [1])
 }
 
 test "a copy that contains the match still counts" {
-  expect_skipped("Oh, the cat sat down", hunk(11, " sat", "", " down", ""), offset: 4)
+  patch_skipping("Oh, the cat sat down", [hunk(11, " sat", "", " down", "", budget: 4)], 50)
+    .expect_skipped(offsets: [4])
 }
 
 test "an empty result never counts" {
-  cut = Hunk { ..hunk(0, "", "hi", "", ""), budget: 0 }
-  expect_applied("oh hi", cut, "oh ", offset: 3)
-  expect patch("oh", [cut]).1 == [:rejected(:no_match)]
+  cut = hunk(0, "", "hi", "", "", budget: 0)
+  patch_skipping("oh hi", [cut], 50).expect_applied("oh ", offset: 3)
+  expect patch_skipping("oh", [cut], 50).outcomes == [:rejected(:no_match)]
 }
 
 test "with no drift nothing is skipped, even if the result is there too" {
-  again = hunk(11, " sat", "", " down", "")
-  expect_applied("the cat sat down", again, "the cat sat down down", offset: 0)
+  again = hunk(11, " sat", "", " down", "", budget: 4)
+  patch_skipping("the cat sat down", [again], 50).expect_applied("the cat sat down down", offset: 0)
 }
 
 test "but it is once another hunk has changed, has moved or overlaps" {
-  down = hunk(11, " sat", "", " down", "")
-  dog = hunk(4, "the ", "cat", "dog", " sat")
-  expect patch("the dog sat down", [down, dog]).1 == [skipped(0), skipped(0)]
-  expect patch("the cat sat down", [down, Hunk { ..dog, position: 5 }]).0 == "the dog sat down"
-  expect patch("the cat sat down", [down, dog, dog]).0 == "the dog sat down"
-  expect patch("the cat sat down", [down, dog]).0 == "the dog sat down down"
+  down = hunk(11, " sat", "", " down", "", budget: 4)
+  dog = hunk(4, "the ", "cat", "dog", " sat", budget: 4)
+  expect patch_skipping("the dog sat down", [down, dog], 50).outcomes == [skipped(0), skipped(0)]
+  expect patch_skipping("the cat sat down", [down, Hunk { ..dog, position: 5 }], 50).text
+    == "the dog sat down"
+  expect patch_skipping("the cat sat down", [down, dog, dog], 50).text == "the dog sat down"
+  expect patch_skipping("the cat sat down", [down, dog], 50).text == "the dog sat down down"
 }
 
 // Applies a patch to the revision that it has already made.
 fn replayed(original: Str, revised: Str, gap: Size = 1) -> Text {
   hunks = fuzzypatch.make_patch(original.bytes, revised.bytes, same, 16, 4, 0, b => b == ' ', gap)
-  patch(revised, hunks).0
+  patch_skipping(revised, hunks, 50).text
 }
 
 test "a patch that only adds to the end is recognized if the versions have an end marker" {
@@ -143,7 +123,8 @@ test "an edit in a hunk's context hides its result, unless a gap joins them" {
 
 test "the largest positions and distances don't overflow" {
   largest = 1 << 56
-  expect_skipped("buy oat milk", Hunk { ..oat(), position: largest }, 4 - largest, largest)
+  patch_skipping("buy oat milk", [Hunk { ..oat(), position: largest }], largest)
+    .expect_skipped(offsets: [4 - largest])
 }
 
 test "the outcome's text gives the offset" {
