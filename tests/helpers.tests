@@ -23,6 +23,17 @@ pub fn hunk(
   }
 }
 
+// Replaces original[start..end], with a context of 4 and a budget of 2.
+pub fn replacing(
+  original: Str,
+  start: Size,
+  end: Size,
+  insert: Str,
+  removal_budget: Size? = none,
+) -> Hunk<u8> {
+  Hunk.from_edit(original.bytes, start, end, insert.bytes, 4, 2, removal_budget)
+}
+
 // A hunk's position, before, remove, insert and after.
 pub type Written = (Int, Text, Text, Text, Text)
 

@@ -12,35 +12,6 @@ fn contexts(hunks: [Hunk<u8>]) -> List<(Int, Int)> {
   hunks.map(hunk => (hunk.before.size, hunk.after.size))
 }
 
-test "a line that's added at the end doesn't land inside one that has been extended" {
-  end = each("", "$")
-  hunks = prose_patch("Call the plumber at 10\n{end}", "Call the plumber at 10\nBuy milk\n{end}")
-  expect_conflict_either_way("Call the plumber at 10:30\n{end}", hunks, 500, start: 23, end: 23)
-  expect patch_skipping("Call the plumber at 11\n{end}", hunks, 500).text
-    == "Call the plumber at 11\nBuy milk\n{end}"
-}
-
-fn oat(removal_budget: Size?) -> Hunk<u8> {
-  Hunk.from_edit("buy milk".bytes, 4, 4, "oat ".bytes, 4, 4, removal_budget)
-}
-
-test "with a removal budget of 0, an insertion has to keep one of its neighbors" {
-  expect patch_skipping("buy silk", [oat(removal_budget: 0)], 500).text == "buy oat silk"
-  expect patch_skipping("buy-milk", [oat(removal_budget: 0)], 500).text == "buy-oat milk"
-  expect_conflict_either_way("buy-silk", [oat(removal_budget: 0)], 500, start: 4, end: 4)
-}
-
-test "with a larger removal budget, or none, it needn't" {
-  for hunk in [oat(removal_budget: 1), oat(removal_budget: none)] {
-    expect patch_skipping("buy-silk", [hunk], 500).text == "buy-oat silk"
-  }
-}
-
-test "nor need an insertion that has no context" {
-  bare = Hunk { ..oat(removal_budget: 0), before: [], after: [] }
-  expect patch_skipping("buy-silk", [bare], 500).text == "buy-oat silk"
-}
-
 fn tasks(second_status: Str) -> Text {
   "Task 1\n  assigned: nobody\n  status: done\n  priority: normal\n"
     + "Task 2\n  assigned: nobody\n  status: {second_status}\n  priority: normal\n"
@@ -118,12 +89,6 @@ test "a run that reaches the start needs a marker there too" {
   expect patch_skipping(two, prose_patch(three, two), 500).text == one
   patch_skipping("^\n{two}", prose_patch("^\n{three}", "^\n{two}"), 500)
     .expect_skipped(offsets: [0])
-}
-
-test "an insertion that keeps one neighbor can still split a change" {
-  hunks = prose_patch("Call the plumber at 10", "Call the plumber at 10\nBuy milk")
-  expect patch_skipping("Call the plumber at 10:30", hunks, 500).text
-    == "Call the plumber at 10\nBuy milk:30"
 }
 
 test "a copy that stops short of the end only counts for a hunk that would be applied" {
