@@ -100,49 +100,6 @@ test "a gap counts elements and not words, and they're inserted as the new versi
     }
 }
 
-const stock = "A: qty 10 kg; B: qty 10 kg;"
-
-fn restocked(growth: Growth?) -> List<Hunk<u8>> {
-  fuzzypatch.make_patch(
-    stock.bytes,
-    "A: qty 10 kg; B: qty 25 kg;".bytes,
-    same,
-    4,
-    2,
-    growth: growth,
-  )
-}
-
-fn before_when_grown(largest_context: Size, distance: Size) -> Text {
-  restocked(Growth { largest_context, distance })[0].before.utf8_lossy()
-}
-
-test "context grows until the hunk has no rival within twice the distance" {
-  expect written(restocked(none)) == [(21, "qty ", "10", "25", " kg;")]
-  expect before_when_grown(20, each(7, 50)) == "B: qty "
-  expect before_when_grown(6, 50) == ": qty "
-  expect before_when_grown(20, 6) == "qty "
-  expect before_when_grown(3, 50) == "qty "
-}
-
-test "a hunk that has grown changes the right one of two like lines" {
-  patched = patch(
-    "Stock list: {stock}",
-    restocked(Growth { largest_context: 20, distance: each(7, 50) }),
-    50,
-  )
-  expect patched.text == "Stock list: A: qty 10 kg; B: qty 25 kg;"
-  expect patched.outcomes == [:applied(Placement { offset: 12, errors: 0, start: 33, end: 35 })]
-}
-
-test "a hunk with nothing to match has a rival, unless there's nowhere else for it" {
-  growth = Growth { largest_context: 9, distance: 1 }
-  expect written(fuzzypatch.make_patch("abc".bytes, "abxc".bytes, same, 0, 2, growth: growth))
-    == [(2, "b", "", "x", "c")]
-  expect written(fuzzypatch.make_patch("".bytes, "x".bytes, same, 0, 2, growth: growth))
-    == [(0, "", "", "x", "")]
-}
-
 test "the largest sizes, gaps and distances don't overflow, and take no longer" {
   most = 1 << 56
   hunks = fuzzypatch.make_patch(

@@ -1,6 +1,6 @@
 // Skips hunks that have already been applied, as a user of the package would.
 import fuzzypatch { Hunk, Placement }
-import ./helpers { hunk, patch_skipping, skipped }
+import ./helpers { expect_conflict_either_way, hunk, patch_skipping, prose_patch, skipped }
 import ../test/support/inputs { same }
 
 fn oat() -> Hunk<u8> { hunk(4, "buy ", "", "oat ", "milk", budget: 4) }
@@ -53,7 +53,7 @@ test "a hunk that's skipped blocks no other" {
     == [skipped(0), :applied(Placement { offset: 0, errors: 1, start: 4, end: 7 })]
 }
 
-test "an exact match only wins if it's nearer than the nearest copy" {
+test "an exact match that's apart from the nearest copy only wins if it's nearer" {
   restock = hunk(21, "qty ", "10", "25", " kg;", budget: 4)
   patch_skipping("A: qty 10 kg; B: qty 25 kg;", [restock], 50).expect_skipped(offsets: [0])
   patch_skipping("# A: qty 25 kg; B: qty 10 kg;", [restock], 50)
@@ -63,7 +63,7 @@ test "an exact match only wins if it's nearer than the nearest copy" {
   patch_skipping("Stock: A: qty 10 kg; B: qty 25 kg;", [restock], 50).expect_skipped(offsets: [7])
 }
 
-test "or if it contains all of the copy" {
+test "an exact match wins if it contains all of the nearest copy" {
   trim = hunk(11, " sat", " down", "", "", budget: 4)
   patch_skipping("Oh, the cat sat down", [trim], 50).expect_applied("Oh, the cat sat", offset: 4)
   patch_skipping("Oh, the cat sat", [trim], 50).expect_skipped(offsets: [4])
@@ -88,12 +88,43 @@ test "an empty result never counts" {
   expect patch_skipping("oh", [cut], 50).outcomes == [:rejected(:no_match)]
 }
 
+test "someone else's change to a number at either end isn't reported as mine" {
+  raise = prose_patch("Amount to pay: 100", "Amount to pay: 200")
+  expect_conflict_either_way("Amount to pay: 2000", raise, 500, start: 15, end: 18)
+  patch_skipping("Amount to pay: 200", raise, 500).expect_skipped(offsets: [0])
+
+  fewer = prose_patch("15 eggs for the party on Friday", "5 eggs for the party on Friday")
+  expect_conflict_either_way("25 eggs for the party on Friday", fewer, 500, start: 0, end: 2)
+  patch_skipping("5 eggs for the party on Friday", fewer, 500).expect_skipped(offsets: [0])
+}
+
+test "an ending that has been reworded isn't reported as removed" {
+  hunks = prose_patch("Call the plumber. The door code is 4711", "Call the plumber.")
+  expect_conflict_either_way(
+    "Call the plumber. The door code is: 4711",
+    hunks,
+    500,
+    start: 17,
+    end: 40,
+  )
+  expect patch_skipping("Call the plumber. Use 4711 to get in", hunks, 500).outcomes
+    == [:rejected(:no_match)]
+  patch_skipping("Call the plumber.", hunks, 500).expect_skipped(offsets: [0])
+}
+
+test "a copy that stops short of the end only counts for a hunk that would be applied" {
+  raise = prose_patch("Amount to pay: 100", "Amount to pay: 200")
+  expect_conflict_either_way("Amount to pay: 200 today", raise, 500, start: 15, end: 18)
+  patch_skipping("Amount to pay: 2000", [Hunk { ..raise[0], removal_budget: none }], 500)
+    .expect_skipped(offsets: [0])
+}
+
 test "with no drift nothing is skipped, even if the result is there too" {
   again = hunk(11, " sat", "", " down", "", budget: 4)
   patch_skipping("the cat sat down", [again], 50).expect_applied("the cat sat down down", offset: 0)
 }
 
-test "but it is once another hunk has changed, has moved or overlaps" {
+test "a hunk that's in place can be skipped once another has changed, has moved or overlaps" {
   down = hunk(11, " sat", "", " down", "", budget: 4)
   dog = hunk(4, "the ", "cat", "dog", " sat", budget: 4)
   expect patch_skipping("the dog sat down", [down, dog], 50).outcomes == [skipped(0), skipped(0)]

@@ -1,11 +1,49 @@
-// Merges and replays changes, with the settings that README.md advises.
-import fuzzypatch { Growth, Hunk }
-import ./helpers { expect_conflict_either_way, patch_skipping, prose_patch }
+// Cases for growing a hunk's context, until it has no rival and no look-alike.
+import fuzzypatch { Growth, Hunk, Placement }
+import ./helpers { patch, patch_skipping, prose_patch, written }
 import ../test/support/inputs { same }
 
-fn bases_patch(original: Str, revised: Str, largest_context: Size = 200) -> List<Hunk<u8>> {
-  growth = Growth { largest_context, distance: 500 }
-  fuzzypatch.make_patch(original.bytes, revised.bytes, same, 20, 4, 0, growth: growth)
+const stock = "A: qty 10 kg; B: qty 10 kg;"
+
+fn restocked(growth: Growth?) -> List<Hunk<u8>> {
+  fuzzypatch.make_patch(
+    stock.bytes,
+    "A: qty 10 kg; B: qty 25 kg;".bytes,
+    same,
+    4,
+    2,
+    growth: growth,
+  )
+}
+
+fn before_when_grown(largest_context: Size, distance: Size) -> Text {
+  restocked(Growth { largest_context, distance })[0].before.utf8_lossy()
+}
+
+test "context grows until the hunk has no rival within twice the distance" {
+  expect written(restocked(none)) == [(21, "qty ", "10", "25", " kg;")]
+  expect before_when_grown(20, each(7, 50)) == "B: qty "
+  expect before_when_grown(6, 50) == ": qty "
+  expect before_when_grown(20, 6) == "qty "
+  expect before_when_grown(3, 50) == "qty "
+}
+
+test "a hunk that has grown changes the right one of two like lines" {
+  patched = patch(
+    "Stock list: {stock}",
+    restocked(Growth { largest_context: 20, distance: each(7, 50) }),
+    50,
+  )
+  expect patched.text == "Stock list: A: qty 10 kg; B: qty 25 kg;"
+  expect patched.outcomes == [:applied(Placement { offset: 12, errors: 0, start: 33, end: 35 })]
+}
+
+test "a hunk with nothing to match has a rival, unless there's nowhere else for it" {
+  growth = Growth { largest_context: 9, distance: 1 }
+  expect written(fuzzypatch.make_patch("abc".bytes, "abxc".bytes, same, 0, 2, growth: growth))
+    == [(2, "b", "", "x", "c")]
+  expect written(fuzzypatch.make_patch("".bytes, "x".bytes, same, 0, 2, growth: growth))
+    == [(0, "", "", "x", "")]
 }
 
 fn contexts(hunks: [Hunk<u8>]) -> List<(Int, Int)> {
@@ -33,11 +71,17 @@ test "a replay doesn't repeat a line that starts like the next" {
   expect contexts(hunks) == [(7, 20)]
 }
 
-test "nor one that ends like the last, when another hunk has moved it" {
+test "a replay doesn't repeat a line that ends like the last, when another hunk has moved it" {
   guests = "Guests for the dinner:\nAnn is coming on Friday\n"
   revised = "{guests}Bob is coming on Friday\nEnd of the list\n$"
   hunks = prose_patch("Old heading to drop soon\n{guests}End of the list\n$", revised)
   patch_skipping(revised, hunks, 500).expect_skipped(offsets: [0, -25])
+}
+
+// Makes a patch with README.md's settings for bases.
+fn bases_patch(original: Str, revised: Str, largest_context: Size = 200) -> List<Hunk<u8>> {
+  growth = Growth { largest_context, distance: 500 }
+  fuzzypatch.make_patch(original.bytes, revised.bytes, same, 20, 4, 0, growth: growth)
 }
 
 fn gene(repeats: Size) -> Text {
@@ -59,41 +103,10 @@ test "a hunk only grows for a look-alike if it can outgrow it" {
   expect contexts(bases_patch(gene(19), gene(20), largest_context: 58)) == [(58, 20)]
 }
 
-test "someone else's change to a number at either end isn't reported as mine" {
-  raise = prose_patch("Amount to pay: 100", "Amount to pay: 200")
-  expect_conflict_either_way("Amount to pay: 2000", raise, 500, start: 15, end: 18)
-  patch_skipping("Amount to pay: 200", raise, 500).expect_skipped(offsets: [0])
-
-  fewer = prose_patch("15 eggs for the party on Friday", "5 eggs for the party on Friday")
-  expect_conflict_either_way("25 eggs for the party on Friday", fewer, 500, start: 0, end: 2)
-  patch_skipping("5 eggs for the party on Friday", fewer, 500).expect_skipped(offsets: [0])
-}
-
-test "an ending that has been reworded isn't reported as removed" {
-  hunks = prose_patch("Call the plumber. The door code is 4711", "Call the plumber.")
-  expect_conflict_either_way(
-    "Call the plumber. The door code is: 4711",
-    hunks,
-    500,
-    start: 17,
-    end: 40,
-  )
-  expect patch_skipping("Call the plumber. Use 4711 to get in", hunks, 500).outcomes
-    == [:rejected(:no_match)]
-  patch_skipping("Call the plumber.", hunks, 500).expect_skipped(offsets: [0])
-}
-
-test "a run that reaches the start needs a marker there too" {
+test "a run that reaches the start needs a marker at the start as well as the end" {
   line = "water the plants today\n"
   (one, two, three) = ("{line}$", "{line.repeat(2)}$", "{line.repeat(3)}$")
   expect patch_skipping(two, prose_patch(three, two), 500).text == one
   patch_skipping("^\n{two}", prose_patch("^\n{three}", "^\n{two}"), 500)
-    .expect_skipped(offsets: [0])
-}
-
-test "a copy that stops short of the end only counts for a hunk that would be applied" {
-  raise = prose_patch("Amount to pay: 100", "Amount to pay: 200")
-  expect_conflict_either_way("Amount to pay: 200 today", raise, 500, start: 15, end: 18)
-  patch_skipping("Amount to pay: 2000", [Hunk { ..raise[0], removal_budget: none }], 500)
     .expect_skipped(offsets: [0])
 }
