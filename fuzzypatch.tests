@@ -1,5 +1,5 @@
 // Cases for the interface, and for placing hunks. Each other topic has its own file in tests/.
-import ./tests/helpers { hunk, patch }
+import ./tests/helpers { hunk, patch, patch_skipping, prose_patch }
 
 test "hunks replace, insert and remove, in any order, and may share context" {
   hunks = [
@@ -57,6 +57,42 @@ test "a hunk whose context would begin too far before the start is out of range"
   early = hunk(0, "ab", "c", "X", "")
   expect patch("abc", [early], distance: 1).outcomes == [:rejected(:out_of_range)]
   expect patch("abc", [early], distance: 2).text == "abX"
+}
+
+test "one hunk's offset doesn't move the search for the next" {
+  hunks = [hunk(0, "", "ab", "X", ""), hunk(2, "", "cd", "Y", "")]
+  first = Outcome.applied(Placement { offset: 3, errors: 0, start: 3, end: 5 })
+  second = Outcome.applied(Placement { offset: 6, errors: 0, start: 8, end: 10 })
+
+  near = patch_skipping("...ab...cd", hunks, distance: 5)
+  expect near.text == "...X...cd" and near.outcomes == [first, :rejected(:no_match)]
+  far = patch_skipping("...ab...cd", hunks, distance: 6)
+  expect far.text == "...X...Y" and far.outcomes == [first, second]
+}
+
+fn invoices(second_line: Str) -> Text {
+  "Invoices\nInvoice 1041: unpaid\n{second_line}Invoice 1043: unpaid\nInvoice 1044: unpaid\n"
+}
+
+test "an edit to a deleted record goes to a like one, unless its budget is too small" {
+  (unpaid, paid) = (invoices("Invoice 1042: unpaid\n"), invoices("Invoice 1042: paid\n"))
+  patched = patch_skipping(invoices(""), prose_patch(unpaid, paid), 500)
+  expect patched.outcomes == [:applied(Placement { offset: 0, errors: 2, start: 44, end: 50 })]
+  expect patched.text
+    == "Invoices\nInvoice 1041: unpaid\nInvoice 1043: paid\nInvoice 1044: unpaid\n"
+
+  strict = prose_patch(unpaid, paid, budget: 1)
+  expect patch_skipping(invoices(""), strict, 500).outcomes == [:rejected(:no_match)]
+}
+
+test "a line that was moved is lost if only its removal is applied" {
+  (code, plants) = ("The door code is 4711\n", "Remember to water the plants\n")
+  chores = "{plants}Feed the cat twice a day\n"
+  new_chores = "{plants}Feed the cat every morning\n"
+  patched = patch_skipping(code + new_chores, prose_patch(code + chores, chores + code), 500)
+  expect patched.text == new_chores
+  expect patched.outcomes
+    == [:applied(Placement { offset: 0, errors: 0, start: 0, end: 22 }), :rejected(:no_match)]
 }
 
 test "the largest positions, distances and budgets don't overflow" {

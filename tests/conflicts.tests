@@ -1,6 +1,6 @@
 // Cases for the removal budget, and for the neighbors that an insertion has to keep.
 import fuzzypatch { Hunk, Placement }
-import ./helpers { expect_conflict_either_way, patch, patch_skipping, prose_patch, replacing }
+import ./helpers { expect_conflict_either_way, hunk, patch, patch_skipping, prose_patch, replacing }
 
 fn raise(removal_budget: Size?) -> Hunk<u8> {
   replacing("pay 100 now", 4, 7, "200", removal_budget)
@@ -77,6 +77,19 @@ test "with a larger removal budget, or none, an insertion needs no neighbor" {
 test "an insertion that has no context needs no neighbor" {
   bare = Hunk { ..oat(removal_budget: 0), before: [], after: [] }
   expect patch_skipping("buy-silk", [bare], 500).text == "buy-oat silk"
+}
+
+test "a hunk that neither removes nor inserts has to keep a neighbor too" {
+  idle = hunk(4, "buy ", "", "", "milk", budget: 4, removal_budget: 0)
+  expect_conflict_either_way("buy-silk", [idle], 500, start: 4, end: 4)
+  patch("buy silk", [idle], 500, skip_applied: each(false, true))
+    .expect_applied("buy silk", offset: 0, errors: 1)
+}
+
+test "the target's start isn't a neighbor" {
+  leading = hunk(0, "", "", "oat ", "milk", budget: 2, removal_budget: 0)
+  expect patch_skipping("mild", [leading], 500).text == "oat mild"
+  expect_conflict_either_way("silk", [leading], 500, start: 0, end: 0)
 }
 
 test "a line that's added at the end doesn't land inside one that has been extended" {

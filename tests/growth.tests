@@ -1,6 +1,6 @@
 // Cases for growing a hunk's context, until it has no rival and no look-alike.
 import fuzzypatch { Growth, Hunk, Placement }
-import ./helpers { patch, patch_skipping, prose_patch, written }
+import ./helpers { hunk, patch, patch_skipping, prose_patch, written }
 import ../test/support/inputs { same }
 
 const stock = "A: qty 10 kg; B: qty 10 kg;"
@@ -46,8 +46,16 @@ test "a hunk with nothing to match has a rival, unless there's nowhere else for 
     == [(0, "", "", "x", "")]
 }
 
+test "an empty result is a look-alike, even at a distance of 0" {
+  growth = Growth { largest_context: 9, distance: 0 }
+  expect fuzzypatch.make_patch("abc".bytes, "ac".bytes, same, 0, 2)
+    == [hunk(1, "", "b", "", "", budget: 0)]
+  expect fuzzypatch.make_patch("abc".bytes, "ac".bytes, same, 0, 2, growth: growth)
+    == [hunk(1, "a", "b", "", "c", budget: 1)]
+}
+
 fn contexts(hunks: [Hunk<u8>]) -> List<(Int, Int)> {
-  hunks.map(hunk => (hunk.before.size, hunk.after.size))
+  hunks.map(one => (one.before.size, one.after.size))
 }
 
 fn tasks(second_status: Str) -> Text {

@@ -119,6 +119,13 @@ test "a copy that stops short of the end only counts for a hunk that would be ap
     .expect_skipped(offsets: [0])
 }
 
+test "only the nearest copy counts, even if another reaches the end" {
+  final = hunk(4, "pay ", "100", "200", "", budget: 2, removal_budget: 0)
+  target = "pay 2000, pay 200"
+  expect_conflict_either_way(target, [final], 500, start: 4, end: 7)
+  patch_skipping(target, [Hunk { ..final, position: 14 }], 500).expect_skipped(offsets: [0])
+}
+
 test "with no drift nothing is skipped, even if the result is there too" {
   again = hunk(11, " sat", "", " down", "", budget: 4)
   patch_skipping("the cat sat down", [again], 50).expect_applied("the cat sat down down", offset: 0)
