@@ -2,7 +2,7 @@
 
 pub module
 
-part parts/definitions, parts/edits, parts/making, parts/proofs, parts/skipping
+part parts/definitions, parts/edits, parts/making, parts/placing, parts/proofs, parts/skipping
 
 import ./comparing/fewest
 import ./comparing/look_alikes
@@ -10,7 +10,6 @@ import ./comparing/rivals
 import ./comparing/script { Edit }
 import ./comparing/units { Versions, are_alike, is_between_units }
 import ./matching/alignment { Alignment, Pieces }
-import ./matching/bitap
 import ./matching/distance {
   a_copy_has_no_errors, edit_distance, fewest_errors, no_errors_make_a_copy, parts_cost_no_less,
 }
@@ -305,95 +304,4 @@ pub fn apply<T: Copy>(
   order = reject_overlaps(edit outcomes, sequence_order(hunks, outcomes), hunks)
   proof unmoved_hunks_patch_plainly(target, hunks, outcomes, order)
   Patched { items: splice(target, hunks, outcomes, order), outcomes, order }
-}
-
-// Finds where a hunk belongs, without regard to the other hunks.
-fn locate<T: Copy>(
-  target: [T],
-  hunk: Hunk<T>,
-  distance: Size,
-  equal: pure fn(T, T) -> Bool,
-) -> Outcome {
-  claim never panics
-  claim terminates
-  claim if result is :applied(place) { is_within_limits(place, target, hunk, distance, equal) }
-  claim is_right_alone(result, target, hunk, distance, equal)
-  claim takes_any_intact_copy(result, target, hunk, distance, equal) by {
-    intact_copies_are_taken(result, target, hunk, distance, equal)
-  }
-
-  claim if result is :applied(place) { removes_what_it_meant_to(place, target, hunk, equal) } by {
-    if result is :applied(place) {
-      only_errors_change_the_removal(place, target, hunk, distance, equal)
-    }
-  }
-
-  claim respects_changes(result, target, hunk, equal) by {
-    changes_are_respected(result, target, hunk, distance, equal)
-  }
-
-  claim if is_in_place(target, hunk, equal) { is_unmoved(result, hunk) }
-  claim if result is :applied(place) and place.offset == 0 and place.errors == 0 {
-    is_in_place(target, hunk, equal)
-  } by {
-    search.exact_matches_are_copies(target, hunk.pattern(), equal)
-  }
-
-  expected = hunk.position - hunk.before.size
-  if search.window(target.size, expected, distance) is none { return :rejected(:out_of_range) }
-
-  pattern = hunk.before + hunk.remove + hunk.after
-  found = search.best_match(target, pattern, expected, distance, hunk.budget, equal)
-    else return :rejected(:no_match)
-
-  pieces = Pieces<T> { before: hunk.before, remove: hunk.remove, after: hunk.after }
-  Alignment { errors, start, end } = alignment.align(
-    target, found.start, pieces, found.errors, equal,
-  ) else panic("a match can be aligned with as few errors as the search counted")
-
-  place = Placement { offset: found.start - expected, errors, start, end }
-  if has_conflict(place, target, hunk, equal) {
-    :rejected(:conflict(place))
-  } else {
-    :applied(place)
-  }
-}
-
-fn has_conflict<T>(
-  place: Placement,
-  target: [T],
-  hunk: Hunk<T>,
-  equal: pure fn(T, T) -> Bool,
-) -> Bool {
-  proved require place.cuts().fits(target, hunk.expected() + place.offset, hunk.pieces(), equal)
-  claim never panics
-  claim terminates
-  claim result == is_conflict(place, target, hunk, equal)
-
-  limit = hunk.removal_budget else return false
-  if limit == 0 and hunk.remove.is_empty() and is_stranded(place, target, hunk, equal) {
-    return true
-  }
-
-  // The removal has no more errors than the whole match, so a generous budget costs nothing.
-  limit < place.errors
-    and not alignment.is_within(hunk.remove, target[place.start..place.end], limit, equal)
-}
-
-// The hunk has some context, but doesn't meet it on either side of its place.
-fn is_stranded<T>(
-  place: Placement,
-  target: [T],
-  hunk: Hunk<T>,
-  equal: pure fn(T, T) -> Bool,
-) -> Bool {
-  if hunk.before.last() is some(wanted) and target.get(place.start - 1) is some(found) {
-    if equal(wanted, found) { return false }
-  }
-
-  if hunk.after.first() is some(wanted) and target.get(place.end) is some(found) {
-    if equal(wanted, found) { return false }
-  }
-
-  hunk.before.size + hunk.after.size > 0
 }

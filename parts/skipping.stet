@@ -23,6 +23,9 @@ fn has_drifted<T>(hunks: [Hunk<T>], found: [Outcome]) -> Bool {
     if place.offset != 0 or place.errors > 0 { return true }
   }
 
+  // Every hunk is where it says, so the edits overlap just if settling them rejects one, and that's
+  // far cheaper than comparing each pair. It's only a trial, on a copy and with its order unused,
+  // since a hunk that's about to be skipped mustn't have blocked another.
   var settled = copy found
   _ = reject_overlaps(edit settled, sequence_order(hunks, found), hunks)
   settled.any(outcome => outcome is :rejected(_))
