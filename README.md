@@ -181,7 +181,7 @@ These rough times are from test/large.stet and test/skipping.stet, on 10 million
 | One hunk of 50,000 bases, rejected with a budget of 12,500 | 1.5 s |
 
 ## What's proved
-These hold for every call of `apply`, with hunks of any length. Errors are counted by the definition of edit distance (matching/distance.stet), and the claims' other terms are in parts/definitions.stet.
+These hold for every call of `apply`, with hunks of any length. Errors are counted by the definition of edit distance (matching/distance.stet), and the claims' other terms are in parts/definitions/.
 - **Every hunk gets one outcome.**
 - **An applied hunk is at its best place.** That's within the search distance and the budget. No place within the distance has fewer errors, and of those that tie it's the nearest, and then the earliest. Its reported errors are exactly the fewest there.
 - **It replaces the right stretch.** Of the ways to line it up there with those errors, it takes the one that removes least, and then the latest. The stretch's size differs from that of `remove` by no more than the errors, and with no errors it's just those elements.

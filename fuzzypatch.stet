@@ -2,7 +2,10 @@
 
 pub module
 
-part parts/definitions, parts/edits, parts/making, parts/placing, parts/proofs, parts/skipping
+part parts/edits, parts/making, parts/placing, parts/proofs, parts/skipping
+part parts/definitions/conflicts, parts/definitions/hunks, parts/definitions/no_drift
+part parts/definitions/order, parts/definitions/overlaps, parts/definitions/placing
+part parts/definitions/skipping
 
 import ./comparing/fewest
 import ./comparing/look_alikes

@@ -167,9 +167,6 @@ pub spec fn is_unmistakable<T>(
     and not look_alikes.has_look_alike(original, start, end, insert, size, radius, equal)
 }
 
-// Where the hunk's removal ends, in the sequence that the patch was made for.
-pub spec fn Hunk.end(self) -> Int { @position + @remove.size }
-
 // The hunks turn original[..old_size] into revised[..new_size]. Each inserts just what the revision
 // has there, and the elements that they keep are equal to the revision's.
 pub spec fn turns_into<T>(

@@ -1,0 +1,73 @@
+// Defines when a hunk's removal budget forbids its edit.
+
+part of fuzzypatch
+
+// The hunk's removal budget forbids its edit at this place.
+pub spec fn is_conflict<T>(
+  place: Placement,
+  target: [T],
+  hunk: Hunk<T>,
+  equal: pure fn(T, T) -> Bool,
+) -> Bool {
+  is_over_removal_budget(place, target, hunk, equal)
+    or (hunk.removal_budget == 0 and has_lost_its_neighbors(place, target, hunk, equal))
+}
+
+// The hunk has a removal budget, and the stretch differs from what it removes by more than that.
+pub spec fn is_over_removal_budget<T>(
+  place: Placement,
+  target: [T],
+  hunk: Hunk<T>,
+  equal: pure fn(T, T) -> Bool,
+) -> Bool {
+  hunk.removal_budget is some(limit)
+    and place.start <= place.end <= target.size
+    and edit_distance(hunk.remove, target[place.start..place.end], equal) > limit
+}
+
+// The hunk only inserts and has some context, but neither the last of its before nor the first of
+// its after is beside this place.
+pub spec fn has_lost_its_neighbors<T>(
+  place: Placement,
+  target: [T],
+  hunk: Hunk<T>,
+  equal: pure fn(T, T) -> Bool,
+) -> Bool {
+  keeps_left = hunk.before.size > 0
+    and 0 < place.start <= target.size
+    and equal(hunk.before[hunk.before.size - 1], target[place.start - 1])
+  keeps_right =
+    hunk.after.size > 0 and place.end < target.size and equal(hunk.after[0], target[place.end])
+  hunk.remove.is_empty() and hunk.pattern().size > 0 and not keeps_left and not keeps_right
+}
+
+// With a removal budget of 0, an applied hunk removes just the elements that it names. A hunk only
+// has a conflict if its match has errors, and what it removes or else its neighbors have changed.
+pub spec fn respects_changes<T>(
+  outcome: Outcome,
+  target: [T],
+  hunk: Hunk<T>,
+  equal: pure fn(T, T) -> Bool,
+) -> Bool {
+  match outcome {
+    :applied(place) => hunk.removal_budget != 0 or is_unchanged(place, target, hunk, equal)
+    :rejected(:conflict(place)) => place.errors > 0
+      and if hunk.remove.is_empty() {
+        hunk.removal_budget == 0 and has_lost_its_neighbors(place, target, hunk, equal)
+      } else {
+        not is_unchanged(place, target, hunk, equal)
+      }
+    :rejected(_) => true
+  }
+}
+
+// The stretch is just the elements that the hunk removes.
+pub spec fn is_unchanged<T>(
+  place: Placement,
+  target: [T],
+  hunk: Hunk<T>,
+  equal: pure fn(T, T) -> Bool,
+) -> Bool {
+  place.end == place.start + hunk.remove.size
+    and search.is_at(target, hunk.remove, place.start, equal)
+}
