@@ -197,11 +197,10 @@ pub fn apply<T: Copy>(
   claim never panics
   claim terminates
 
-  // Every hunk is reported, and none is applied beyond its limits.
+  // The rules. Each of these claims is a whole rule, in the terms of parts/definitions/.
+
+  // Every hunk is reported.
   claim result.outcomes.size == hunks.size
-  claim every i, outcome in result.outcomes {
-    if outcome is :applied(place) { is_within_limits(place, target, hunks[i], distance, equal) }
-  }
 
   // Just the hunks that are already applied are skipped, and only if the caller asks for that.
   spec has_no_drift =
@@ -214,83 +213,20 @@ pub fn apply<T: Copy>(
     }
   }
 
-  // Whichever copy counts, no edit is dropped unless its result is there, and none is forced onto
-  // its own result.
-  claim every i, outcome in result.outcomes {
-    if outcome is :rejected(:already_applied(offset)) {
-      search.is_at(target, hunks[i].edited(), hunks[i].expected() + offset, equal)
-    }
-  }
-
-  claim every i, outcome in result.outcomes {
-    if skip_applied {
-      respects_its_result(outcome, target, hunks[i], distance, equal)
-    }
-  }
-
-  // Skipping only overrules a conflict or a missing match if both edges of the edit can be seen.
-  claim every i, outcome in result.outcomes {
-    if outcome is :rejected(:already_applied(offset))
-        and is_refused_alone(target, hunks[i], distance, equal) {
-      is_closed_in(offset, target, hunks[i])
-    }
-  }
-
   // Each other hunk goes to its best place, or is rejected for just the reason that's given.
   claim every i, outcome in result.outcomes {
     if outcome is :rejected(:overlaps(other)) {
-      any place: Placement {
-        belongs_at(place, target, hunks[i], distance, equal)
-          and not is_conflict(place, target, hunks[i], equal)
-          and is_blocked(place, i, other, hunks, result.outcomes)
-      }
+      gives_way_to(other, i, target, hunks, result.outcomes, distance, equal)
     } else {
       outcome.is_skipped() or is_right_alone(outcome, target, hunks[i], distance, equal)
     }
   }
 
-  // Whatever counts as best, an intact copy is only passed over by a hunk that's skipped, and a
-  // hunk never destroys more than its errors admit to.
-  claim every i, outcome in result.outcomes {
-    (outcome.is_skipped() or takes_any_intact_copy(outcome, target, hunks[i], distance, equal))
-      and if outcome is :applied(place) { removes_what_it_meant_to(place, target, hunks[i], equal) }
-  }
-
-  // A removal budget of 0 overwrites nobody's change, and only a real change is a conflict.
-  claim every i, outcome in result.outcomes { respects_changes(outcome, target, hunks[i], equal) }
-
-  // With that budget, an insertion that has context only goes beside one of its own neighbors.
-  claim every i, outcome in result.outcomes {
-    if outcome is :applied(place) and hunks[i].removal_budget == 0 {
-      not has_lost_its_neighbors(place, target, hunks[i], equal)
-    }
-  }
-
-  // A hunk never gives way to one that matches worse.
-  claim every i, outcome in result.outcomes {
-    if outcome is :rejected(:overlaps(other)) {
-      result.outcomes.get(other) is some(:applied(winner))
-        and matches_no_better_than(winner, target, hunks[i], distance, equal)
-    }
-  }
-
-  // Applied hunks never overlap.
-  claim every i, a in result.outcomes {
-    every j, b in result.outcomes {
-      if i != j and a is :applied(one) and b is :applied(other) {
-        one.end <= other.start or other.end <= one.start
-      }
-    }
-  }
-
-  // The target is changed only as the applied hunks report.
+  // The applied hunks' edits are apart and in order, and nothing else in the target changes.
   claim lists_the_applied(result.order, result.outcomes)
     and are_apart(result.order, result.outcomes)
     and is_in_sequence(result.order, hunks, result.outcomes)
   claim identical(result.items, spliced(target, hunks, result.outcomes, result.order, target.size))
-
-  // Edits that drift has brought to one point don't change places.
-  claim keeps_the_original_order(result.order, hunks, result.outcomes)
 
   // With no drift, every hunk is applied just where it says, and the result is ordinary patching's.
   claim if has_no_drift {
@@ -298,6 +234,41 @@ pub fn apply<T: Copy>(
       and is_plain_order(result.order, hunks)
       and identical(result.items, patched_plainly(target, hunks, result.order))
   }
+
+  // The cross-checks. These follow from the rules, and add none. Each names a harm that mustn't
+  // happen, to catch a slip that a rule's definition shares with the code.
+
+  // Placing.
+  claim every i, outcome in result.outcomes {
+    is_only_applied_within_limits(outcome, target, hunks[i], distance, equal)
+      and takes_any_intact_copy(outcome, target, hunks[i], distance, equal)
+      and removes_what_it_meant_to(outcome, target, hunks[i], equal)
+  }
+
+  // Conflicts.
+  claim every i, outcome in result.outcomes {
+    overwrites_nothing_if_strict(outcome, target, hunks[i], equal)
+      and keeps_a_neighbor_if_strict(outcome, target, hunks[i], equal)
+      and only_conflicts_with_a_change(outcome, target, hunks[i], equal)
+  }
+
+  // Skipping.
+  claim every i, outcome in result.outcomes {
+    is_only_skipped_at_its_result(outcome, target, hunks[i], equal)
+      and only_hides_a_refusal_if_closed_in(outcome, target, hunks[i], distance, equal)
+      and if skip_applied {
+        is_not_forced_onto_its_result(outcome, target, hunks[i], distance, equal)
+          and is_not_refused_near_its_result(outcome, target, hunks[i], distance, equal)
+      }
+  }
+
+  // Overlaps and order.
+  claim every i, outcome in result.outcomes {
+    never_loses_to_a_worse_match(outcome, result.outcomes, target, hunks[i], distance, equal)
+  }
+
+  claim never_overlap(result.outcomes)
+  claim keeps_the_original_order(result.order, hunks, result.outcomes)
 
   var outcomes = hunks.map(hunk => locate(target, hunk, distance, equal))
   if skip_applied and has_drifted(hunks, outcomes) {

@@ -11,27 +11,32 @@ fn locate<T: Copy>(
 ) -> Outcome {
   claim never panics
   claim terminates
-  claim if result is :applied(place) { is_within_limits(place, target, hunk, distance, equal) }
   claim is_right_alone(result, target, hunk, distance, equal)
-  claim takes_any_intact_copy(result, target, hunk, distance, equal) by {
-    intact_copies_are_taken(result, target, hunk, distance, equal)
-  }
 
-  claim if result is :applied(place) { removes_what_it_meant_to(place, target, hunk, equal) } by {
-    if result is :applied(place) {
-      only_errors_change_the_removal(place, target, hunk, distance, equal)
-    }
-  }
-
-  claim respects_changes(result, target, hunk, equal) by {
-    changes_are_respected(result, target, hunk, distance, equal)
-  }
-
+  // It's found unmoved just if it hasn't drifted.
   claim if is_in_place(target, hunk, equal) { is_unmoved(result, hunk) }
   claim if result is :applied(place) and place.offset == 0 and place.errors == 0 {
     is_in_place(target, hunk, equal)
   } by {
     search.exact_matches_are_copies(target, hunk.pattern(), equal)
+  }
+
+  // These are for the cross-checks on `apply`.
+  claim is_only_applied_within_limits(result, target, hunk, distance, equal)
+  claim takes_any_intact_copy(result, target, hunk, distance, equal) by {
+    intact_copies_are_taken(result, target, hunk, distance, equal)
+  }
+
+  claim removes_what_it_meant_to(result, target, hunk, equal) by {
+    only_errors_change_the_removal(result, target, hunk, distance, equal)
+  }
+
+  claim overwrites_nothing_if_strict(result, target, hunk, equal) by {
+    strict_hunks_overwrite_nothing(result, target, hunk, distance, equal)
+  }
+
+  claim only_conflicts_with_a_change(result, target, hunk, equal) by {
+    every_conflict_has_a_change(result, target, hunk, distance, equal)
   }
 
   expected = hunk.position - hunk.before.size

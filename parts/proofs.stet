@@ -62,21 +62,21 @@ proof fn intact_copies_are_taken<T>(
 }
 
 proof fn only_errors_change_the_removal<T>(
-  place: Placement,
+  outcome: Outcome,
   target: [T],
   hunk: Hunk<T>,
   distance: Size,
   equal: pure fn(T, T) -> Bool,
 ) {
-  require is_within_limits(place, target, hunk, distance, equal)
-  claim removes_what_it_meant_to(place, target, hunk, equal)
+  require is_only_applied_within_limits(outcome, target, hunk, distance, equal)
+  claim removes_what_it_meant_to(outcome, target, hunk, equal)
 
-  if place.errors == 0 {
+  if outcome is :applied(place) and place.errors == 0 {
     no_errors_make_a_copy(hunk.remove, target[place.start..place.end], equal)
   }
 }
 
-proof fn changes_are_respected<T>(
+proof fn strict_hunks_overwrite_nothing<T>(
   outcome: Outcome,
   target: [T],
   hunk: Hunk<T>,
@@ -84,11 +84,22 @@ proof fn changes_are_respected<T>(
   equal: pure fn(T, T) -> Bool,
 ) {
   require is_right_alone(outcome, target, hunk, distance, equal)
-  claim respects_changes(outcome, target, hunk, equal)
+  claim overwrites_nothing_if_strict(outcome, target, hunk, equal)
 
   if outcome is :applied(place) and hunk.removal_budget == 0 {
     no_errors_make_a_copy(hunk.remove, target[place.start..place.end], equal)
   }
+}
+
+proof fn every_conflict_has_a_change<T>(
+  outcome: Outcome,
+  target: [T],
+  hunk: Hunk<T>,
+  distance: Size,
+  equal: pure fn(T, T) -> Bool,
+) {
+  require is_right_alone(outcome, target, hunk, distance, equal)
+  claim only_conflicts_with_a_change(outcome, target, hunk, equal)
 
   :rejected(:conflict(place)) = outcome else return
   an_exact_match_is_no_conflict(outcome, target, hunk, distance, equal)

@@ -49,7 +49,8 @@ fn reject_already_applied<T: Copy>(
   claim every i, outcome in outcomes {
     (outcome == (old outcomes)[i] or outcome.is_skipped())
       and is_skipped_if_applied(outcome, target, hunks[i], distance, equal)
-      and respects_its_result(outcome, target, hunks[i], distance, equal)
+      and is_not_forced_onto_its_result(outcome, target, hunks[i], distance, equal)
+      and is_not_refused_near_its_result(outcome, target, hunks[i], distance, equal)
   }
 
   for i, hunk in hunks {
@@ -73,7 +74,8 @@ fn already_applied_at<T: Copy>(
   claim match result {
     some(offset) => is_already_applied(offset, target, hunk, distance, equal)
     none => is_still_to_apply(target, hunk, distance, equal)
-      and respects_its_result(found, target, hunk, distance, equal)
+      and is_not_forced_onto_its_result(found, target, hunk, distance, equal)
+      and is_not_refused_near_its_result(found, target, hunk, distance, equal)
   }
 
   edited = hunk.before + hunk.insert + hunk.after

@@ -41,24 +41,47 @@ pub spec fn has_lost_its_neighbors<T>(
   hunk.remove.is_empty() and hunk.pattern().size > 0 and not keeps_left and not keeps_right
 }
 
-// With a removal budget of 0, an applied hunk removes just the elements that it names. A hunk only
-// has a conflict if its match has errors, and what it removes or else its neighbors have changed.
-pub spec fn respects_changes<T>(
+// The rest of this file is for the cross-checks.
+
+// With a removal budget of 0, an applied hunk removes just the elements that it names.
+pub spec fn overwrites_nothing_if_strict<T>(
   outcome: Outcome,
   target: [T],
   hunk: Hunk<T>,
   equal: pure fn(T, T) -> Bool,
 ) -> Bool {
-  match outcome {
-    :applied(place) => hunk.removal_budget != 0 or is_unchanged(place, target, hunk, equal)
-    :rejected(:conflict(place)) => place.errors > 0
-      and if hunk.remove.is_empty() {
-        hunk.removal_budget == 0 and has_lost_its_neighbors(place, target, hunk, equal)
-      } else {
-        not is_unchanged(place, target, hunk, equal)
-      }
-    :rejected(_) => true
+  if outcome is :applied(place) and hunk.removal_budget == 0 {
+    is_unchanged(place, target, hunk, equal)
   }
+}
+
+// With a removal budget of 0, an insertion that has context only goes beside one of its neighbors.
+pub spec fn keeps_a_neighbor_if_strict<T>(
+  outcome: Outcome,
+  target: [T],
+  hunk: Hunk<T>,
+  equal: pure fn(T, T) -> Bool,
+) -> Bool {
+  if outcome is :applied(place) and hunk.removal_budget == 0 {
+    not has_lost_its_neighbors(place, target, hunk, equal)
+  }
+}
+
+// A hunk only has a conflict if its match has errors, and what it removes has changed. If it
+// removes nothing, it has to have lost its neighbors, and have a removal budget of 0.
+pub spec fn only_conflicts_with_a_change<T>(
+  outcome: Outcome,
+  target: [T],
+  hunk: Hunk<T>,
+  equal: pure fn(T, T) -> Bool,
+) -> Bool {
+  :rejected(:conflict(place)) = outcome else return true
+  place.errors > 0
+    and if hunk.remove.is_empty() {
+      hunk.removal_budget == 0 and has_lost_its_neighbors(place, target, hunk, equal)
+    } else {
+      not is_unchanged(place, target, hunk, equal)
+    }
 }
 
 // The stretch is just the elements that the hunk removes.

@@ -75,6 +75,8 @@ pub spec fn spliced<T>(
     + target[place.end..until]
 }
 
+// The rest of this file is for the cross-checks.
+
 // Of two edits at one point, the second didn't come before the first in the original.
 pub spec fn keeps_the_original_order<T>(
   order: [Size],

@@ -2,6 +2,24 @@
 
 part of fuzzypatch
 
+// Hunk `index` would have been applied if it were alone, but the other is in its way there.
+pub spec fn gives_way_to<T>(
+  other: Int,
+  index: Int,
+  target: [T],
+  hunks: [Hunk<T>],
+  outcomes: [Outcome],
+  distance: Size,
+  equal: pure fn(T, T) -> Bool,
+) -> Bool {
+  hunk = hunks.get(index) else return false
+  any place: Placement {
+    belongs_at(place, target, hunk, distance, equal)
+      and not is_conflict(place, target, hunk, equal)
+      and is_blocked(place, index, other, hunks, outcomes)
+  }
+}
+
 // The other hunk was applied and is in the way of this hunk's place. Of all such hunks, its edit
 // comes first.
 pub spec fn is_blocked<T>(
@@ -37,13 +55,30 @@ pub spec fn is_in_the_way<T>(
       or (a.errors == b.errors and comes_first(a, a_index, b, b_index, hunks)))
 }
 
-// Nowhere within the distance does the hunk have fewer errors than the winner has.
-pub spec fn matches_no_better_than<T>(
-  winner: Placement,
+// The rest of this file is for the cross-checks.
+
+// A hunk only gives way to one that was applied, and nowhere within the distance does it have fewer
+// errors than that one has.
+pub spec fn never_loses_to_a_worse_match<T>(
+  outcome: Outcome,
+  outcomes: [Outcome],
   target: [T],
   hunk: Hunk<T>,
   distance: Size,
   equal: pure fn(T, T) -> Bool,
 ) -> Bool {
+  :rejected(:overlaps(other)) = outcome else return true
+  some(:applied(winner)) = outcomes.get(other) else return false
   search.has_no_match(target, hunk.pattern(), hunk.expected(), distance, winner.errors - 1, equal)
+}
+
+// No two applied hunks replace stretches that overlap.
+pub spec fn never_overlap(outcomes: [Outcome]) -> Bool {
+  every i, a in outcomes {
+    every j, b in outcomes {
+      if i != j and a is :applied(one) and b is :applied(other) {
+        one.end <= other.start or other.end <= one.start
+      }
+    }
+  }
 }

@@ -52,8 +52,21 @@ pub spec fn is_within_limits<T>(
     and place.cuts().fits(target, hunk.expected() + place.offset, hunk.pieces(), equal)
 }
 
+// The rest of this file is for the cross-checks.
+
+// An applied hunk is within the distance and its budget, whatever counts as its best place.
+pub spec fn is_only_applied_within_limits<T>(
+  outcome: Outcome,
+  target: [T],
+  hunk: Hunk<T>,
+  distance: Size,
+  equal: pure fn(T, T) -> Bool,
+) -> Bool {
+  if outcome is :applied(place) { is_within_limits(place, target, hunk, distance, equal) }
+}
+
 // If all that the hunk expects is somewhere within the distance, it's applied with no errors,
-// unless another hunk is in its way.
+// unless it's skipped or another hunk is in its way.
 pub spec fn takes_any_intact_copy<T>(
   outcome: Outcome,
   target: [T],
@@ -63,19 +76,22 @@ pub spec fn takes_any_intact_copy<T>(
 ) -> Bool {
   every start in hunk.expected() - distance..=hunk.expected() + distance {
     if search.is_at(target, hunk.pattern(), start, equal) {
-      (outcome is :applied(place) and place.errors == 0) or outcome is :rejected(:overlaps(_))
+      (outcome is :applied(place) and place.errors == 0)
+        or outcome is :rejected(:already_applied(_) | :overlaps(_))
     }
   }
 }
 
-// The replaced stretch is the size of the hunk's removal, give or take its errors. With no errors,
+// An applied hunk's stretch is the size of its removal, give or take its errors. With no errors,
 // it's just those elements.
 pub spec fn removes_what_it_meant_to<T>(
-  place: Placement,
+  outcome: Outcome,
   target: [T],
   hunk: Hunk<T>,
   equal: pure fn(T, T) -> Bool,
 ) -> Bool {
-  (place.end - place.start - hunk.remove.size).abs() <= place.errors
-    and (place.errors > 0 or search.is_at(target, hunk.remove, place.start, equal))
+  if outcome is :applied(place) {
+    (place.end - place.start - hunk.remove.size).abs() <= place.errors
+      and (place.errors > 0 or search.is_at(target, hunk.remove, place.start, equal))
+  }
 }

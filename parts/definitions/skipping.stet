@@ -72,22 +72,73 @@ pub spec fn is_closed_in<T>(offset: Int, target: [T], hunk: Hunk<T>) -> Bool {
     and (hunk.after.size > 0 or start + hunk.edited().size == target.size)
 }
 
-// If the hunk's result is anywhere within the distance, the hunk isn't applied with errors. If it
-// has context on both sides, it isn't reported as a conflict or as having no place either.
-pub spec fn respects_its_result<T>(
+// The rest of this file is for the cross-checks.
+
+// A hunk is only skipped if its result is exactly there, whichever copy counts.
+pub spec fn is_only_skipped_at_its_result<T>(
+  outcome: Outcome,
+  target: [T],
+  hunk: Hunk<T>,
+  equal: pure fn(T, T) -> Bool,
+) -> Bool {
+  if outcome is :rejected(:already_applied(offset)) {
+    search.is_at(target, hunk.edited(), hunk.expected() + offset, equal)
+  }
+}
+
+// Skipping only overrules a conflict or a missing match if both edges of the edit can be seen.
+pub spec fn only_hides_a_refusal_if_closed_in<T>(
   outcome: Outcome,
   target: [T],
   hunk: Hunk<T>,
   distance: Size,
   equal: pure fn(T, T) -> Bool,
 ) -> Bool {
-  every start in hunk.expected() - distance..=hunk.expected() + distance {
-    if hunk.edited().size > 0 and search.is_at(target, hunk.edited(), start, equal) {
-      outcome.is_skipped()
-        or (outcome is :applied(place) and place.errors == 0)
-        or outcome is :rejected(:overlaps(_))
-        or ((hunk.before.is_empty() or hunk.after.is_empty())
-          and outcome is :rejected(:conflict(_) | :no_match))
+  if outcome is :rejected(:already_applied(offset))
+      and is_refused_alone(target, hunk, distance, equal) {
+    is_closed_in(offset, target, hunk)
+  }
+}
+
+// If the hunk's result is within the distance, the hunk isn't applied with errors.
+pub spec fn is_not_forced_onto_its_result<T>(
+  outcome: Outcome,
+  target: [T],
+  hunk: Hunk<T>,
+  distance: Size,
+  equal: pure fn(T, T) -> Bool,
+) -> Bool {
+  if has_result_in_reach(target, hunk, distance, equal) and outcome is :applied(place) {
+    place.errors == 0
+  }
+}
+
+// If the hunk's result is within the distance, the hunk isn't out of range. If it also has context
+// on both sides, it isn't reported as a conflict or as having no match.
+pub spec fn is_not_refused_near_its_result<T>(
+  outcome: Outcome,
+  target: [T],
+  hunk: Hunk<T>,
+  distance: Size,
+  equal: pure fn(T, T) -> Bool,
+) -> Bool {
+  if has_result_in_reach(target, hunk, distance, equal) {
+    match outcome {
+      :rejected(:out_of_range) => false
+      :rejected(:conflict(_) | :no_match) => hunk.before.is_empty() or hunk.after.is_empty()
+      :applied(_) | :rejected(:overlaps(_) | :already_applied(_)) => true
     }
+  }
+}
+
+// The hunk's result isn't empty, and a copy of it starts within the distance.
+pub spec fn has_result_in_reach<T>(
+  target: [T],
+  hunk: Hunk<T>,
+  distance: Size,
+  equal: pure fn(T, T) -> Bool,
+) -> Bool {
+  hunk.edited().size > 0 and any start in hunk.expected() - distance..=hunk.expected() + distance {
+    search.is_at(target, hunk.edited(), start, equal)
   }
 }
