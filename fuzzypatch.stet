@@ -8,8 +8,7 @@ part parts/definitions/order, parts/definitions/overlaps, parts/definitions/plac
 part parts/definitions/skipping
 
 import ./comparing/fewest
-import ./comparing/look_alikes
-import ./comparing/rivals
+import ./comparing/growing { Site }
 import ./comparing/script { Edit }
 import ./comparing/units { Versions, are_alike, is_between_units }
 import ./matching/alignment { Alignment, Pieces }

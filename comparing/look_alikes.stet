@@ -3,12 +3,14 @@
 // A look-alike is an exact match of the edit's result in the original, or of its context and
 // removal in the original with the edit made. More context can only rule one out.
 
+part of growing
+
 // The original with its middle as it was, or as the edit leaves it. Nothing has to be copied.
-data Version<T> { head: [T], middle: [T], tail: [T] }
+data Stitched<T> { head: [T], middle: [T], tail: [T] }
 
-fn Version.size(self) -> Int { @head.size + @middle.size + @tail.size }
+fn Stitched.size(self) -> Int { @head.size + @middle.size + @tail.size }
 
-fn Version.at(self, index: Int) -> read T {
+fn Stitched.at(self, index: Int) -> read T {
   proved require 0 <= index < @size()
 
   past_head = index - @head.size
@@ -16,52 +18,44 @@ fn Version.at(self, index: Int) -> read T {
   if past_head < @middle.size { @middle[past_head] } else { @tail[past_head - @middle.size] }
 }
 
-// Returns the smallest context size in `least..=largest` at which replacing original[start..end]
-// with `insert` has no look-alike within `radius`, if there's such a size.
-pub fn context_size<T>(
-  original: [T],
-  start: Size,
-  end: Size,
-  insert: [T],
+// Returns the smallest context size in `least..=largest` that has no look-alike, if there's one.
+fn Site.smallest_without_look_alike(
+  self,
   least: Size,
   largest: Size,
-  radius: Int,
   equal: pure fn(T, T) -> Bool,
 ) -> Size? {
-  proved require start <= end <= original.size and least <= largest and radius >= 0
+  proved require @is_valid() and least <= largest
   claim never panics
   claim terminates
   claim if result is some(size) {
-    least <= size <= largest
-      and not has_look_alike(original, start, end, insert, size, radius, equal)
+    least <= size <= largest and not @has_look_alike(size, equal)
   }
 
-  claim every size in least..(result else largest + 1) {
-    has_look_alike(original, start, end, insert, size, radius, equal)
+  claim every size in least..(result else largest + 1) { @has_look_alike(size, equal) }
+
+  unedited = Stitched<T> {
+    head: @original[..@start],
+    middle: @original[@start..@end],
+    tail: @original[@end..],
   }
 
-  unedited = Version<T> {
-    head: original[..start],
-    middle: original[start..end],
-    tail: original[end..],
-  }
-
-  edited = Version<T> { ..unedited, middle: insert }
+  edited = Stitched<T> { ..unedited, middle: @insert }
 
   // A context can't take in more than all of the original.
-  most = min(largest, max(least, original.size))
+  most = min(largest, max(least, @original.size))
 
   // Most edits need little more context or none, so the sizes double before they're bisected.
   var low: Int = least, high = most + 1
   while low < high {
     invariant least <= low <= high <= most + 1
-    invariant high > most or not has_look_alike(original, start, end, insert, high, radius, equal)
-    invariant low == least or has_look_alike(original, start, end, insert, low - 1, radius, equal)
+    invariant high > most or not @has_look_alike(high, equal)
+    invariant low == least or @has_look_alike(low - 1, equal)
     decreases high - low
 
     size = low + min(low - least, (high - low) / 2)
-    if edited.is_found_in(unedited, size, radius, equal)
-        or unedited.is_found_in(edited, size, radius, equal) {
+    if edited.is_found_in(unedited, size, @radius, equal)
+        or unedited.is_found_in(edited, size, @radius, equal) {
       low = size + 1
     } else {
       high = size
@@ -71,11 +65,11 @@ pub fn context_size<T>(
   if low <= most { low } else { none }
 }
 
-// This version's middle, with `size` elements on each side, has a match in the other version that
-// starts within the radius of where it starts here.
-fn Version.is_found_in(
+// This one's middle, with `size` elements on each side, has a match in the other that starts
+// within the radius of where it starts here.
+fn Stitched.is_found_in(
   self,
-  other: Version<T>,
+  other: Stitched<T>,
   size: Size,
   radius: Int,
   equal: pure fn(T, T) -> Bool,
@@ -96,7 +90,7 @@ fn Version.is_found_in(
   first = max(@head.size - size, 0)
   last = @size() - max(@tail.size - size, 0)
 
-  // In a run, one odd element of either version spoils shift after shift. So two that differed
+  // In a run, one odd element of either sequence spoils shift after shift. So two that differed
   // before are tried first, or else each shift would go through the whole run to find them.
   var odd_here = first, odd_there = first, credit = 0
   for shift in max(-radius, -first)..min(radius, other.size() - last) + 1 {
@@ -127,9 +121,9 @@ fn Version.is_found_in(
 }
 
 // The last difference is the one that stays in reach for the most shifts.
-fn Version.last_difference(
+fn Stitched.last_difference(
   self,
-  other: Version<T>,
+  other: Stitched<T>,
   first: Int,
   last: Int,
   shift: Int,
@@ -150,9 +144,9 @@ fn Version.last_difference(
   none
 }
 
-fn Version.differs(
+fn Stitched.differs(
   self,
-  other: Version<T>,
+  other: Stitched<T>,
   at: Int,
   shift: Int,
   equal: pure fn(T, T) -> Bool,
@@ -163,53 +157,4 @@ fn Version.differs(
   not equal(@at(at), other.at(at + shift))
 }
 
-// The claims are written in terms of these definitions, which are never compiled.
-
-spec fn Version.items(self) -> [T] { @head + @middle + @tail }
-
-// With this much context, replacing original[start..end] with `insert` has a look-alike within the
-// radius.
-pub spec fn has_look_alike<T>(
-  original: [T],
-  start: Int,
-  end: Int,
-  insert: [T],
-  size: Int,
-  radius: Int,
-  equal: pure fn(T, T) -> Bool,
-) -> Bool {
-  if not (0 <= start <= end <= original.size) { return false }
-  edited = original[..start] + insert + original[end..]
-  has_match(edited, start, start + insert.size, size, original, radius, equal)
-    or has_match(original, start, end, size, edited, radius, equal)
-}
-
-// With this much context, one[start..end] matches in the other, within the radius.
-spec fn has_match<T>(
-  one: [T],
-  start: Int,
-  end: Int,
-  size: Int,
-  other: [T],
-  radius: Int,
-  equal: pure fn(T, T) -> Bool,
-) -> Bool {
-  any shift in -radius..=radius {
-    is_match(one, max(start - size, 0), min(end + size, one.size), other, shift, equal)
-  }
-}
-
-spec fn is_match<T>(
-  one: [T],
-  start: Int,
-  end: Int,
-  other: [T],
-  shift: Int,
-  equal: pure fn(T, T) -> Bool,
-) -> Bool {
-  0 <= start
-    and end <= one.size
-    and 0 <= start + shift
-    and end + shift <= other.size
-    and every at in start..end { equal(one[at], other[at + shift]) }
-}
+spec fn Stitched.items(self) -> [T] { @head + @middle + @tail }

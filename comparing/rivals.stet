@@ -3,74 +3,65 @@
 // A rival is another exact match of the edit's context and removal, `shift` elements later in the
 // original. More context can only rule a rival out, so each shift needs looking at just once.
 
-// Returns the smallest context size in `least..=largest` at which original[start..end] has no rival
-// within `radius`, or else the largest.
-pub fn context_size<T>(
-  original: [T],
-  start: Size,
-  end: Size,
+part of growing
+
+// Returns the smallest context size in `least..=largest` that has no rival, if there's one.
+fn Site.smallest_without_rival(
+  self,
   least: Size,
   largest: Size,
-  radius: Int,
   equal: pure fn(T, T) -> Bool,
-) -> Size {
-  proved require start <= end <= original.size and least < largest
+) -> Size? {
+  proved require @is_valid() and least <= largest
   claim never panics
   claim terminates
-  claim least <= result <= largest
-  claim result == largest or not has_rival(original, start, end, result, radius, equal)
-  claim every size in least..result { has_rival(original, start, end, size, radius, equal) }
+  claim if result is some(size) { least <= size <= largest and not @has_rival(size, equal) }
+  claim every size in least..(result else largest + 1) { @has_rival(size, equal) }
 
   // The nearest go first, since in repetitive data the context that rules them out does the rest.
   var size = least
-  for away in 1..min(radius, original.size) + 1 {
+  for away in 1..min(@radius, @original.size) + 1 {
     invariant least <= size <= largest
-    invariant every smaller in least..size {
-      has_rival(original, start, end, smaller, radius, equal)
-    }
+    invariant every smaller in least..size { @has_rival(smaller, equal) }
+    invariant every shift in 1 - away..away { shift == 0 or not @recurs_at(shift, size, equal) }
 
-    invariant size == largest or every shift in 1 - away..away {
-      shift == 0 or not is_match(original, start, end, size, shift, equal)
-    }
-
-    if size >= largest { break }
-    size = outgrown(original, start, end, size, largest, -away, equal)
-    size = outgrown(original, start, end, size, largest, away, equal)
+    size = try @smallest_without_rival_at(-away, size, largest, equal)
+    size = try @smallest_without_rival_at(away, size, largest, equal)
   }
 
   size
 }
 
 // The same, for a single shift.
-fn outgrown<T>(
-  original: [T],
-  start: Size,
-  end: Size,
+fn Site.smallest_without_rival_at(
+  self,
+  shift: Int,
   least: Size,
   largest: Size,
-  shift: Int,
   equal: pure fn(T, T) -> Bool,
-) -> Size {
-  proved require start <= end <= original.size and least <= largest and shift.abs() <= original.size
+) -> Size? {
+  proved require @is_valid() and least <= largest and shift.abs() <= @original.size
   claim never panics
-  claim least <= result <= largest
-  claim result == largest or not is_match(original, start, end, result, shift, equal)
-  claim every size in least..result { is_match(original, start, end, size, shift, equal) }
+  claim if result is some(size) {
+    least <= size <= largest and not @recurs_at(shift, size, equal)
+  }
 
-  first = max(start - least, 0)
-  last = min(end + least, original.size)
-  if not is_repeated(original, first, last, shift, equal) { return least }
+  claim every size in least..(result else largest + 1) { @recurs_at(shift, size, equal) }
 
-  for size in least + 1..largest {
-    invariant is_match(original, start, end, size - 1, shift, equal)
+  first = max(@start - least, 0)
+  last = min(@end + least, @original.size)
+  if not is_repeated(@original, first, last, shift, equal) { return least }
 
-    if is_broken_at(original, start - size, shift, equal)
-        or is_broken_at(original, end + size - 1, shift, equal) {
+  for size in least + 1..largest + 1 {
+    invariant @recurs_at(shift, size - 1, equal)
+
+    if is_broken_at(@original, @start - size, shift, equal)
+        or is_broken_at(@original, @end + size - 1, shift, equal) {
       return size
     }
   }
 
-  largest
+  none
 }
 
 // This works inward from both ends, since a long removal from a run only differs at its edges.
@@ -84,7 +75,7 @@ fn is_repeated<T>(
   proved require start <= end <= original.size and shift.abs() <= original.size
   claim never panics
   claim terminates
-  claim result == repeats(original, start, end, shift, equal)
+  claim result == is_match(original, start, end, original, shift, equal)
 
   if start + shift < 0 or end + shift > original.size { return false }
 
@@ -112,45 +103,4 @@ fn is_broken_at<T>(original: [T], at: Int, shift: Int, equal: pure fn(T, T) -> B
   element = original.get(at) else return false
   found = original.get(at + shift) else return true
   not equal(element, found)
-}
-
-// The claims are written in terms of these definitions, which are never compiled.
-
-// With this much context, original[start..end] has another match within the radius.
-pub spec fn has_rival<T>(
-  original: [T],
-  start: Int,
-  end: Int,
-  size: Int,
-  radius: Int,
-  equal: pure fn(T, T) -> Bool,
-) -> Bool {
-  any shift in -radius..=radius {
-    shift != 0 and is_match(original, start, end, size, shift, equal)
-  }
-}
-
-spec fn is_match<T>(
-  original: [T],
-  start: Int,
-  end: Int,
-  size: Int,
-  shift: Int,
-  equal: pure fn(T, T) -> Bool,
-) -> Bool {
-  repeats(original, max(start - size, 0), min(end + size, original.size), shift, equal)
-}
-
-spec fn repeats<T>(
-  original: [T],
-  start: Int,
-  end: Int,
-  shift: Int,
-  equal: pure fn(T, T) -> Bool,
-) -> Bool {
-  0 <= start
-    and end <= original.size
-    and 0 <= start + shift
-    and end + shift <= original.size
-    and every at in start..end { equal(original[at], original[at + shift]) }
 }

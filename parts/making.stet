@@ -45,6 +45,7 @@ fn edits_for_hunks<T>(
   edits
 }
 
+// Returns how many elements of context the edit gets on each side.
 fn context_for<T>(
   change: Edit,
   original: [T],
@@ -56,30 +57,18 @@ fn context_for<T>(
   proved require change.is_inside(original.size, revised.size)
   claim never panics
   claim terminates
-  claim is_grown(
-    result,
-    change.old_start,
-    change.old_end,
-    revised[change.new_start..change.new_end],
+
+  Growth { largest_context, distance } = growth else return context
+  site = Site<T> {
     original,
-    context,
-    growth,
-    equal,
-  )
+    start: change.old_start,
+    end: change.old_end,
+    insert: revised[change.new_start..change.new_end],
+    // The right place may drift by the distance one way, while the search goes as far the other.
+    radius: 2 * distance,
+  }
 
-  Growth { largest_context: largest, distance } = growth else return context
-  if largest <= context { return context }
-
-  // The right place may drift by the distance one way, while the search goes as far the other.
-  radius = 2 * distance
-  (start, end) = (change.old_start, change.old_end)
-  unrivaled = rivals.context_size(original, start, end, context, largest, radius, equal)
-  if unrivaled == largest { return largest }
-
-  // More context never brings a rival back.
-  insert = revised[change.new_start..change.new_end]
-  look_alikes.context_size(original, start, end, insert, unrivaled, largest, radius, equal)
-    else unrivaled
+  site.grown_context(context, max(largest_context, context), equal)
 }
 
 fn hunk_for<T: Copy>(
@@ -119,52 +108,6 @@ spec fn are_the_best_edits<T>(
     and script.changed(edits) == script.fewest_changes(versions, equal)
     and script.are_further_apart_than(edits, 0)
     and every change in edits { change.is_late(versions, equal) }
-}
-
-// This is the smallest allowed size at which replacing original[start..end] with `insert` has
-// neither a rival nor a look-alike. If there's none, it's the smallest at which that has no rival,
-// or else the largest.
-pub spec fn is_grown<T>(
-  size: Int,
-  start: Int,
-  end: Int,
-  insert: [T],
-  original: [T],
-  context: Size,
-  growth: Growth?,
-  equal: pure fn(T, T) -> Bool,
-) -> Bool {
-  Growth { largest_context, distance } = growth else return size == context
-  largest = max(largest_context, context)
-  radius = 2 * distance
-  if not (context <= size <= largest) { return false }
-
-  if is_unmistakable(original, start, end, insert, size, radius, equal) {
-    every smaller in context..size {
-      not is_unmistakable(original, start, end, insert, smaller, radius, equal)
-    }
-  } else {
-    (every allowed in context..=largest {
-      not is_unmistakable(original, start, end, insert, allowed, radius, equal)
-    })
-      and (size == largest or not rivals.has_rival(original, start, end, size, radius, equal))
-      and every smaller in context..size {
-        rivals.has_rival(original, start, end, smaller, radius, equal)
-      }
-  }
-}
-
-pub spec fn is_unmistakable<T>(
-  original: [T],
-  start: Int,
-  end: Int,
-  insert: [T],
-  size: Int,
-  radius: Int,
-  equal: pure fn(T, T) -> Bool,
-) -> Bool {
-  not rivals.has_rival(original, start, end, size, radius, equal)
-    and not look_alikes.has_look_alike(original, start, end, insert, size, radius, equal)
 }
 
 // The hunks turn original[..old_size] into revised[..new_size]. Each inserts just what the revision
@@ -215,6 +158,7 @@ pub spec fn has_context<T>(hunk: Hunk<T>, original: [T], size: Int) -> Bool {
     and identical(hunk.after[..], original[hunk.end()..min(hunk.end() + size, original.size)])
 }
 
+// The hunk has the context that was asked for, or just as much more as growth calls for.
 pub spec fn has_its_context<T>(
   hunk: Hunk<T>,
   original: [T],
@@ -222,8 +166,19 @@ pub spec fn has_its_context<T>(
   growth: Growth?,
   equal: pure fn(T, T) -> Bool,
 ) -> Bool {
+  Growth { largest_context, distance } = growth else return has_context(hunk, original, context)
+  if hunk.end() > original.size { return false }
+
+  site = Site<T> {
+    original,
+    start: hunk.position,
+    end: hunk.end(),
+    insert: hunk.insert,
+    radius: 2 * distance,
+  }
+
   any size: Size {
-    is_grown(size, hunk.position, hunk.end(), hunk.insert, original, context, growth, equal)
+    site.is_grown(size, context, max(largest_context, context), equal)
       and has_context(hunk, original, size)
   }
 }
