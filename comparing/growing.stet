@@ -60,7 +60,7 @@ spec fn Site.has_rival(self, size: Int, equal: pure fn(T, T) -> Bool) -> Bool {
 
 spec fn Site.recurs_at(self, shift: Int, size: Int, equal: pure fn(T, T) -> Bool) -> Bool {
   (first, last) = (max(@start - size, 0), min(@end + size, @original.size))
-  is_match(@original, first, last, @original, shift, equal)
+  has_copy_at(@original, first, last, @original, shift, equal)
 }
 
 // With this much context, what the edit inserts has a match before the edit is made, or what it
@@ -83,12 +83,12 @@ spec fn has_match<T>(
   equal: pure fn(T, T) -> Bool,
 ) -> Bool {
   any shift in -radius..=radius {
-    is_match(one, max(start - size, 0), min(end + size, one.size), other, shift, equal)
+    has_copy_at(one, max(start - size, 0), min(end + size, one.size), other, shift, equal)
   }
 }
 
 // one[start..end] has an exact match in the other, `shift` elements later.
-spec fn is_match<T>(
+spec fn has_copy_at<T>(
   one: [T],
   start: Int,
   end: Int,

@@ -96,7 +96,7 @@ fn Stitched.is_found_in(
   for shift in max(-radius, -first)..min(radius, other.size() - last) + 1 {
     invariant 0 <= odd_there <= max(first, other.size())
     invariant every earlier in -radius..shift {
-      not is_match(@items(), first, last, other.items(), earlier, equal)
+      not has_copy_at(@items(), first, last, other.items(), earlier, equal)
     }
 
     if (first <= odd_here < last and @differs(other, odd_here, shift, equal))
@@ -133,8 +133,8 @@ fn Stitched.last_difference(
   claim never panics
   claim match result {
     some(at) =>
-      first <= at < last and not is_match(@items(), first, last, other.items(), shift, equal)
-    none => is_match(@items(), first, last, other.items(), shift, equal)
+      first <= at < last and not has_copy_at(@items(), first, last, other.items(), shift, equal)
+    none => has_copy_at(@items(), first, last, other.items(), shift, equal)
   }
 
   for at in reverse first..last {

@@ -75,7 +75,7 @@ fn is_repeated<T>(
   proved require start <= end <= original.size and shift.abs() <= original.size
   claim never panics
   claim terminates
-  claim result == is_match(original, start, end, original, shift, equal)
+  claim result == has_copy_at(original, start, end, original, shift, equal)
 
   if start + shift < 0 or end + shift > original.size { return false }
 

@@ -15,7 +15,7 @@ fn expect_model_matches(target: [Letter], pattern: [Letter], first: Size, last: 
   expect found == expected
 }
 
-test "every match is found, with its fewest errors" (
+test "Bitap finds every match, with its fewest errors" (
   target: List<Letter>,
   pattern: List<Letter>,
   seed: u64,

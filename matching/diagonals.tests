@@ -17,7 +17,7 @@ fn matches(
   found
 }
 
-test "every match is found, with its fewest errors" (
+test "the diagonals find every match, with its fewest errors" (
   target: List<Letter>,
   pattern: List<Letter>,
   seed: u64,

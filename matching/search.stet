@@ -7,13 +7,13 @@ import ./distance { a_copy_has_no_errors, fewest_errors, no_errors_make_a_copy }
 // Each new attempt allows this many times the distance or the errors of the last. So an easy hunk
 // is cheap however generous its limits are, and a hard one costs only a small multiple of one
 // attempt.
-const growth = 4
+const widening = 4
 
 // A narrower search than this would save too little to pay for setting it up.
 const first_radius = 64
 
-// Bitap has a bit for each element of the pattern, and about this many fit in a word.
-const word_size = 64
+// Bitap has a bit for each element of the pattern, and about this many fit in a u64.
+const bitap_width = 64
 
 // Where a pattern is expected to start, which may be outside the target.
 pub type Position = Int where -(1 << 56) <= it <= 1 << 56
@@ -66,7 +66,7 @@ pub fn best_match<T>(
 
     if scan(target, pattern, expected, radius, 0, equal) is some(exact) { return exact }
     if radius >= furthest { break }
-    radius = min(radius * growth, distance)
+    radius = min(radius * widening, distance)
   }
 
   // Deleting the whole pattern is always a match, so a larger budget adds nothing.
@@ -75,7 +75,7 @@ pub fn best_match<T>(
   while limit < most {
     invariant has_no_match(target, pattern, expected, distance, limit, equal)
 
-    limit = min(max(limit, 1) * growth, most)
+    limit = min(max(limit, 1) * widening, most)
     if scan(target, pattern, expected, distance, limit, equal) is some(best) { return best }
   }
 
@@ -172,7 +172,7 @@ fn each_match<T>(
   equal: pure fn(T, T) -> Bool,
   visit: fn(Int, Size),
 ) {
-  if limit <= word_size and pattern.size <= max(starts.last - starts.first, word_size) {
+  if limit <= bitap_width and pattern.size <= max(starts.last - starts.first, bitap_width) {
     bitap.each_match(target, pattern, starts.first, starts.last, limit, equal, visit)
   } else {
     diagonals.each_match(target, pattern, starts.first, starts.last, limit, equal, visit)

@@ -2,8 +2,8 @@
 
 part of fuzzypatch
 
-// These edits are counted in units.
-fn find_edits<T>(versions: Versions<T>, equal: pure fn(T, T) -> Bool) -> List<Edit> {
+// Returns the fewest edits, each as late as it can go. They're counted in units.
+fn best_edits<T>(versions: Versions<T>, equal: pure fn(T, T) -> Bool) -> List<Edit> {
   claim never panics except ["deep recursion"]
   claim terminates
   claim are_the_best_edits(result, versions, equal)
@@ -24,7 +24,7 @@ fn edits_for_hunks<T>(
 
   // They're the best edits, joined just where they're within the gap.
   claim {
-    best = find_edits(versions, equal)
+    best = best_edits(versions, equal)
     are_the_best_edits(best, versions, equal)
       and script.is_joining(
         result,
@@ -34,7 +34,7 @@ fn edits_for_hunks<T>(
       )
   }
 
-  found = find_edits(versions, equal)
+  found = best_edits(versions, equal)
   apart = found.map(change => change.in_elements(versions))
   proof script.a_script_makes_a_patch(found, apart, versions, equal)
   edits = script.joined(apart, gap)

@@ -1,6 +1,6 @@
 import random
 
-test "it finds what a search of a plain list does" (size: u8, seed: u64) {
+test "the tree finds what a search of a plain list does" (size: u8, seed: u64) {
   var rng = random.new(seed), tree = MaxTree.new(size), numbers = List<Size>.filled(size, 0)
   expect tree.first_above(0) is none
   for _ in 0..size {

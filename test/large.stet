@@ -35,7 +35,7 @@ fn with_errors(original: [u8], start: Size, end: Size, insert: Str, errors: Size
 }
 
 // With this many hunks, any way of settling overlaps that's quadratic runs out of time.
-fn rival_pairs(original: [u8]) {
+fn colliding_pairs(original: [u8]) {
   var rng = random.new(5), hunks = List<Hunk<u8>>()
   for at in 10..original.size by 20 {
     errors = rng.below(3)
@@ -45,7 +45,7 @@ fn rival_pairs(original: [u8]) {
 
   rng.shuffle(edit hunks)
   patcher.check(
-    "a million hunks, in rival pairs",
+    "a million hunks, in colliding pairs",
     original,
     hunks,
     0,
@@ -54,7 +54,7 @@ fn rival_pairs(original: [u8]) {
 }
 
 // Every insertion is in the way of every removal.
-fn pile_of_rivals(original: [u8]) {
+fn pile_of_collisions(original: [u8]) {
   var rng = random.new(6), hunks = List<Hunk<u8>>()
   for _ in 0..500_000 {
     hunks.push(with_errors(original, 9, 11, "y", 2))
@@ -118,8 +118,8 @@ fn moved_padding() {
 fn main() {
   original = random_bases(1, 10_000_000)
   many_hunks(original)
-  rival_pairs(original)
-  pile_of_rivals(original)
+  colliding_pairs(original)
+  pile_of_collisions(original)
   wide_search(original)
   long_hunk(original)
   repetitive_data()

@@ -34,9 +34,9 @@ pub spec fn is_blocked<T>(
     and is_in_the_way(winner, other, place, index, hunks)
     and every i, outcome in outcomes {
       if i != other
-          and outcome is :applied(rival)
-          and is_in_the_way(rival, i, place, index, hunks) {
-        comes_first(winner, other, rival, i, hunks)
+          and outcome is :applied(blocker)
+          and is_in_the_way(blocker, i, place, index, hunks) {
+        comes_first(winner, other, blocker, i, hunks)
       }
     }
 }
