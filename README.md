@@ -223,7 +223,7 @@ These hold for every call of `make_patch`. Their terms are in parts/making.stet 
 - They say nothing of time, memory or the depth of the recursion.
 
 ### What's only tested
-- That the definitions mean what they should. The code that's proved to meet them is also compared with a slow model, which shares nothing with them (tests/model.tests), on hunks up to three words long.
+- That the definitions mean what they should. The code that's proved to meet them is also compared with a slow model, which shares nothing with them (tests/model.tests), on hunks of up to about 160 elements.
 - That leaving the rejected hunks out of a patch gives the same outcomes for the others.
 - That it makes no difference how hunks that edit different stretches are listed.
 - That a hunk takes not much longer than a plain table of edit distances would (test/cost.stet), and that large inputs finish in good time, including a million hunks that collide (test/large.stet) and replays (test/skipping.stet).

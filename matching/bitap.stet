@@ -3,30 +3,31 @@
 //
 // The target is read backward, so that a match is noticed at its start. There's a row of bits for
 // each number of errors. Bit i of row d says that the pattern's last i elements are within d errors
-// of some stretch of the target that begins at the element that was read last.
+// of some stretch of the target that begins at the element that was read last. A row can be any
+// length, so it's cut into limbs, each of which is a u64.
 //
 // Textbook Bitap looks each element up in a table of masks, which needs a hash. Here the mask is
-// made by comparing, but only up to the highest bit that's set, and only the words of a row that
+// made by comparing, but only up to the highest bit that's set, and only the limbs of a row that
 // have a bit set are visited. So unless the data is repetitive, the work for an element follows the
 // number of errors allowed, and not the pattern's length.
 
-part proofs/rows, proofs/words
+part proofs/limbs, proofs/rows
 
 import ./distance { fewest_errors }
 
-// A word's lowest bit repeats the highest bit of the word before it, so shifts need no carries.
-const bits_per_word = 63
+// A limb's lowest bit repeats the highest bit of the limb before it, so shifts need no carries.
+const bits_per_limb = 63
 
 // Comparing in whole groups wastes a few comparisons, but makes the loop's branches predictable.
 const group_size = 8
 
 type Scanner {
   row_count: Size,
-  word_count: Size,
-  // For each word in turn, its value in every row. A block of words whose highest bits are always
+  limb_count: Size,
+  // For each limb in turn, its value in every row. A block of limbs whose highest bits are always
   // set comes first, since the empty end of the pattern matches anywhere.
   blocks: List<u64>,
-  live: List<Size>,      // The words that have a bit set in any row, in ascending order.
+  live: List<Size>,      // The limbs that have a bit set in any row, in ascending order.
   was_live: List<Size>,  // Scratch space.
 }
 
@@ -79,15 +80,15 @@ fn Scanner.new(pattern_size: Size, limit: Size) -> Scanner {
   claim result.row_count == limit + 1 and result.is_new(pattern_size)
 
   row_count = limit + 1
-  word_count = pattern_size / bits_per_word + 1
-  var blocks = List.filled((word_count + 1) * row_count, u64(0))
-  blocks[..row_count].fill(1 << bits_per_word)
+  limb_count = pattern_size / bits_per_limb + 1
+  var blocks = List.filled((limb_count + 1) * row_count, u64(0))
+  blocks[..row_count].fill(1 << bits_per_limb)
 
   // Before anything is read, the only way to match i elements is to delete them all.
-  live = List<Size>.filled_by(min(limit / bits_per_word + 1, word_count), word => word)
+  live = List<Size>.filled_by(min(limit / bits_per_limb + 1, limb_count), limb => limb)
   spec blank = blocks
-  for done, word in live {
-    invariant every other in -1..word_count {
+  for done, limb in live {
+    invariant every other in -1..limb_count {
       if 0 <= other < done {
         is_first_block(block_of(blocks, row_count, other), other)
       } else {
@@ -96,22 +97,22 @@ fn Scanner.new(pattern_size: Size, limit: Size) -> Scanner {
     }
 
     spec was = blocks
-    lowest = word * bits_per_word
+    lowest = limb * bits_per_limb
     for errors in lowest..row_count {
-      blocks[(word + 1) * row_count + errors] = bits_through(errors - lowest)
+      blocks[(limb + 1) * row_count + errors] = bits_through(errors - lowest)
     }
 
-    proof other_blocks_are_kept(word, was, blocks, word_count, row_count)
+    proof other_blocks_are_kept(limb, was, blocks, limb_count, row_count)
   }
 
-  Scanner { row_count, word_count, blocks, live, was_live: [] }
+  Scanner { row_count, limb_count, blocks, live, was_live: [] }
 }
 
-// A word with bits 0 to `highest` set, or as many of those as it has.
+// A limb with bits 0 to `highest` set, or as many of those as it has.
 fn bits_through(highest: Size) -> u64 {
   claim every bit in 0..64 { has_bit(result, bit) == (bit <= highest) }
 
-  u64.max_value() >> max(bits_per_word - highest, 0)
+  u64.max_value() >> max(bits_per_limb - highest, 0)
 }
 
 // Reads one element. `text` is only for the proofs. It's all that has been read, beginning with
@@ -127,23 +128,23 @@ inline fn Scanner.read<T>(
   proved require @has_read(pattern, text[1..], equal)
   claim @row_count == old @row_count and @has_read(pattern, text, equal)
 
-  // Away from a match, this is usually the only word that's live.
+  // Away from a match, this is usually the only limb that's live.
   bits = @advance(0, pattern, element, equal, text)
   if @live.size > 1 or @spills(0, bits) {
-    @advance_later_words(bits, pattern, element, equal, text)
+    @advance_later_limbs(bits, pattern, element, equal, text)
   } else {
-    proof empty_words_are_skipped(self, 0, @word_count, bits, pattern, text, equal)
+    proof empty_limbs_are_skipped(self, 0, @limb_count, bits, pattern, text, equal)
   }
 }
 
-// Whether a word that has these bits brings the next one to life.
-fn Scanner.spills(self, word: Size, bits: u64) -> Bool {
-  claim result == (has_bit(bits, bits_per_word) and word + 1 < @word_count)
+// Whether a limb that has these bits brings the next one to life.
+fn Scanner.spills(self, limb: Size, bits: u64) -> Bool {
+  claim result == (has_bit(bits, bits_per_limb) and limb + 1 < @limb_count)
 
-  bits >> bits_per_word != 0 and word + 1 < @word_count
+  bits >> bits_per_limb != 0 and limb + 1 < @limb_count
 }
 
-fn Scanner.advance_later_words<T>(
+fn Scanner.advance_later_limbs<T>(
   edit self,
   first_bits: u64,
   pattern: [T],
@@ -154,7 +155,7 @@ fn Scanner.advance_later_words<T>(
   proved require text.size > 0 and identical(text[0], element)
   proved require @has_advanced(1, pattern, text, equal)
   proved require is_row(first_bits, 0, @row_count - 1, pattern, text, equal)
-  proved require lists_live_words(@live, @word_count, @row_count - 1, pattern, text[1..], equal)
+  proved require lists_live_limbs(@live, @limb_count, @row_count - 1, pattern, text[1..], equal)
   claim never panics
   claim terminates
   claim @row_count == old @row_count and @has_read(pattern, text, equal)
@@ -163,50 +164,50 @@ fn Scanner.advance_later_words<T>(
   @live.clear()
   @live.push(0)
 
-  var word = 0, bits = first_bits, waiting = 1
-  while @spills(word, bits) or waiting < @was_live.size {
-    invariant 0 <= word < @word_count and @has_advanced(word + 1, pattern, text, equal)
-    invariant is_row(bits, word, @row_count - 1, pattern, text, equal)
-    invariant lists_live_words(@live, word + 1, @row_count - 1, pattern, text, equal)
+  var limb = 0, bits = first_bits, waiting = 1
+  while @spills(limb, bits) or waiting < @was_live.size {
+    invariant 0 <= limb < @limb_count and @has_advanced(limb + 1, pattern, text, equal)
+    invariant is_row(bits, limb, @row_count - 1, pattern, text, equal)
+    invariant lists_live_limbs(@live, limb + 1, @row_count - 1, pattern, text, equal)
     invariant 1 <= waiting <= @was_live.size
-    invariant every i, other in @was_live { (i < waiting) == (other <= word) }
-    decreases @word_count - word
+    invariant every i, other in @was_live { (i < waiting) == (other <= limb) }
+    decreases @limb_count - limb
 
-    spec previous = word
-    word = if @spills(word, bits) { word + 1 } else { @was_live[waiting] }
-    proof empty_words_are_skipped(self, previous, word, bits, pattern, text, equal)
-    if @was_live.get(waiting) == word { waiting += 1 }
-    bits = @advance(word, pattern, element, equal, text)
-    if bits != 0 { @live.push(word) }
+    spec previous = limb
+    limb = if @spills(limb, bits) { limb + 1 } else { @was_live[waiting] }
+    proof empty_limbs_are_skipped(self, previous, limb, bits, pattern, text, equal)
+    if @was_live.get(waiting) == limb { waiting += 1 }
+    bits = @advance(limb, pattern, element, equal, text)
+    if bits != 0 { @live.push(limb) }
   }
 
-  proof empty_words_are_skipped(self, word, @word_count, bits, pattern, text, equal)
+  proof empty_limbs_are_skipped(self, limb, @limb_count, bits, pattern, text, equal)
 }
 
-// Updates one word of every row, given that the word before it is up to date. Returns its value in
+// Updates one limb of every row, given that the limb before it is up to date. Returns its value in
 // the last row, which has every bit that the others have.
 inline fn Scanner.advance<T>(
   edit self,
-  word: Size,
+  limb: Size,
   pattern: [T],
   element: T,
   equal: pure fn(T, T) -> Bool,
   _text: [T],
 ) -> u64 {
   proved require _text.size > 0 and identical(_text[0], element)
-  proved require word < @word_count and @has_advanced(word, pattern, _text, equal)
+  proved require limb < @limb_count and @has_advanced(limb, pattern, _text, equal)
   claim never panics
   claim identical(self, Scanner { ..old self, blocks: @blocks })
-  claim @has_advanced(word + 1, pattern, _text, equal)
-  claim is_row(result, word, @row_count - 1, pattern, _text, equal)
+  claim @has_advanced(limb + 1, pattern, _text, equal)
+  claim is_row(result, limb, @row_count - 1, pattern, _text, equal)
 
   spec was = self
-  block = (word + 1) * @row_count
-  unmatched = pattern[..pattern.size - word * bits_per_word]
+  block = (limb + 1) * @row_count
+  unmatched = pattern[..pattern.size - limb * bits_per_limb]
   mask = compare_last(unmatched, @blocks[block + @row_count - 1].bit_width(), element, equal)
   bits =
     advance_rows(@blocks[block - @row_count..block], edit @blocks[block..block + @row_count], mask)
-  proof word_is_advanced(was, self, word, mask, pattern, _text, equal)
+  proof limb_is_advanced(was, self, limb, mask, pattern, _text, equal)
   bits
 }
 
@@ -251,14 +252,14 @@ inline fn compare_last<T>(
   mask
 }
 
-fn advance_rows(previous_word: [u64], edit rows: [u64], mask: u64) -> u64 {
-  require previous_word.size == rows.size
+fn advance_rows(previous_limb: [u64], edit rows: [u64], mask: u64) -> u64 {
+  require previous_limb.size == rows.size
   claim rows.size == old rows.size and result == (rows.last() else 0)
-  claim every errors in 0..rows.size { is_advanced(errors, previous_word, old rows, rows, mask) }
+  claim every errors in 0..rows.size { is_advanced(errors, previous_limb, old rows, rows, mask) }
 
   var with_an_error = u64(0), updated = u64(0)
   for errors in 0..rows.size {
-    invariant every done in 0..errors { is_advanced(done, previous_word, old rows, rows, mask) }
+    invariant every done in 0..errors { is_advanced(done, previous_limb, old rows, rows, mask) }
     invariant if errors == 0 {
       with_an_error == 0 and updated == 0
     } else {
@@ -266,7 +267,7 @@ fn advance_rows(previous_word: [u64], edit rows: [u64], mask: u64) -> u64 {
     }
 
     bits = rows[errors]
-    updated = ((bits & mask) <<% 1) | with_an_error | (previous_word[errors] >> bits_per_word)
+    updated = ((bits & mask) <<% 1) | with_an_error | (previous_limb[errors] >> bits_per_limb)
     rows[errors] = updated
 
     // The next row also gets what an insertion, a substitution and a deletion make of this one.
@@ -280,8 +281,8 @@ fn advance_rows(previous_word: [u64], edit rows: [u64], mask: u64) -> u64 {
 fn Scanner.errors(self, pattern_size: Size) -> Size? {
   proved require @fits(pattern_size)
   claim never panics
-  spec bit = pattern_size % bits_per_word
-  spec last_block = @block(@word_count - 1)
+  spec bit = pattern_size % bits_per_limb
+  spec last_block = @block(@limb_count - 1)
   claim if result is some(errors) {
     errors < last_block.size
       and has_bit(last_block[errors], bit)
@@ -290,8 +291,8 @@ fn Scanner.errors(self, pattern_size: Size) -> Size? {
     last_block.last() is some(bits) and not has_bit(bits, bit)
   }
 
-  rows = @blocks[@word_count * @row_count..]
-  whole = u64(1) << (pattern_size % bits_per_word)
+  rows = @blocks[@limb_count * @row_count..]
+  whole = u64(1) << (pattern_size % bits_per_limb)
   if rows[rows.size - 1] & whole == 0 { return none }
   rows.find_where(bits => bits & whole != 0)
 }

@@ -25,7 +25,7 @@ test "Bitap finds every match, with its fewest errors" (
   expect_model_matches(target, pattern, rng.below(last + 1), last, rng.below(pattern.size + 2))
 }
 
-test "patterns and limits may end on either side of a word's edge" {
+test "patterns and limits may end on either side of a limb's edge" {
   size = each(62, 63, 64, 65, 126, 127, 190)
   limit = each(0, 1, 5, 62, 63, 64, 130)
   var rng = random.new(u64(size * 1000 + limit))
@@ -52,7 +52,7 @@ test "long patterns match as the model says, however repetitive they are" (seed:
   expect_model_matches(target, pattern, first, first + 2, [1, 4, 12, 70][rng.below(4)])
 }
 
-test "a long pattern keeps only a few words and bits live" {
+test "a long pattern keeps only a few limbs and bits live" {
   var rng = random.new(1)
   target = List.filled_by(3000, _ => rng.below(1000))
   pattern = target[1000..2000]
@@ -61,6 +61,6 @@ test "a long pattern keeps only a few words and bits live" {
     scanner.read(pattern, target[start], (a, b) => a == b, target[start..])
 
     expect scanner.live.size <= 3
-    expect scanner.live.sum(word => scanner.blocks[(word + 1) * 3 + 2].count_ones()) <= 12
+    expect scanner.live.sum(limb => scanner.blocks[(limb + 1) * 3 + 2].count_ones()) <= 12
   }
 }

@@ -121,7 +121,7 @@ test "skipping the hunks that are already applied agrees with the model" (seed: 
   }
 }
 
-test "a hunk can be applied with more errors than a machine word has bits" {
+test "a hunk can be applied with more errors than a u64 has bits" {
   errors = each(62, 63, 64, 127)
   var rng = random.new(1)
   letters = List.filled_by(180, _ => Letter.all[rng.below(2)])

@@ -1,8 +1,8 @@
-// Shows that Bitap's shifts and masks keep one word of every row right.
+// Shows that Bitap's shifts and masks keep one limb of every row right.
 
 part of bitap
 
-// Whether the element matches the pattern's last element but `i`. The last word has bits to spare,
+// Whether the element matches the pattern's last element but `i`. The last limb has bits to spare,
 // which stand for elements before the pattern's start that match nothing.
 spec fn is_match<T>(pattern: [T], i: Int, element: T, equal: pure fn(T, T) -> Bool) -> Bool {
   0 <= i < pattern.size and equal(pattern[pattern.size - 1 - i], element)
@@ -40,41 +40,41 @@ proof fn tail_errors_are_fewest<T>(
   tail_errors_are_fewest(pattern, count, text[1..], equal)
 }
 
-// These are the right bits for one word of the row for `errors`, once the text has been read.
+// These are the right bits for one limb of the row for `errors`, once the text has been read.
 spec fn is_row<T>(
   bits: u64,
-  word: Int,
+  limb: Int,
   errors: Int,
   pattern: [T],
   text: [T],
   equal: pure fn(T, T) -> Bool,
 ) -> Bool {
   every bit in 0..64 {
-    has_bit(bits, bit) == (tail_errors(pattern, word * bits_per_word + bit, text, equal) <= errors)
+    has_bit(bits, bit) == (tail_errors(pattern, limb * bits_per_limb + bit, text, equal) <= errors)
   }
 }
 
 spec fn is_block<T>(
   rows: [u64],
-  word: Int,
+  limb: Int,
   pattern: [T],
   text: [T],
   equal: pure fn(T, T) -> Bool,
 ) -> Bool {
-  every errors, bits in rows { is_row(bits, word, errors, pattern, text, equal) }
+  every errors, bits in rows { is_row(bits, limb, errors, pattern, text, equal) }
 }
 
-// The highest bit of each of these rows is right as the lowest bit of the word.
+// The highest bit of each of these rows is right as the lowest bit of the limb.
 spec fn carries_into<T>(
   rows: [u64],
-  word: Int,
+  limb: Int,
   pattern: [T],
   text: [T],
   equal: pure fn(T, T) -> Bool,
 ) -> Bool {
   every errors, bits in rows {
-    has_bit(bits, bits_per_word)
-      == (tail_errors(pattern, word * bits_per_word, text, equal) <= errors)
+    has_bit(bits, bits_per_limb)
+      == (tail_errors(pattern, limb * bits_per_limb, text, equal) <= errors)
   }
 }
 
@@ -105,27 +105,27 @@ spec fn has_compared<T>(
 // What one more error makes of a row, given its bits before and after an element is read.
 spec fn spread(was: u64, now: u64) -> u64 { was | ((was | now) <<% 1) }
 
-spec fn next_row(was: u64, mask: u64, with_an_error: u64, previous_word: u64) -> u64 {
-  ((was & mask) <<% 1) | with_an_error | (previous_word >> bits_per_word)
+spec fn next_row(was: u64, mask: u64, with_an_error: u64, previous_limb: u64) -> u64 {
+  ((was & mask) <<% 1) | with_an_error | (previous_limb >> bits_per_limb)
 }
 
-spec fn is_advanced(errors: Int, previous_word: [u64], was: [u64], now: [u64], mask: u64) -> Bool {
+spec fn is_advanced(errors: Int, previous_limb: [u64], was: [u64], now: [u64], mask: u64) -> Bool {
   0 <= errors < now.size
-    and previous_word.size == was.size == now.size
+    and previous_limb.size == was.size == now.size
     and now[errors] == next_row(
       was[errors],
       mask,
       if errors > 0 { spread(was[errors - 1], now[errors - 1]) } else { 0 },
-      previous_word[errors],
+      previous_limb[errors],
     )
 }
 
-proof fn bit_of_next_row(was: u64, mask: u64, with_an_error: u64, previous_word: u64, bit: Int) {
+proof fn bit_of_next_row(was: u64, mask: u64, with_an_error: u64, previous_limb: u64, bit: Int) {
   require 0 <= bit < 64
-  claim has_bit(next_row(was, mask, with_an_error, previous_word), bit)
+  claim has_bit(next_row(was, mask, with_an_error, previous_limb), bit)
     == ((has_bit(was, bit - 1) and has_bit(mask, bit - 1))
       or has_bit(with_an_error, bit)
-      or (bit == 0 and has_bit(previous_word, bits_per_word)))
+      or (bit == 0 and has_bit(previous_limb, bits_per_limb)))
 }
 
 proof fn bits_are_within_the_width(bits: u64) {
@@ -134,39 +134,39 @@ proof fn bits_are_within_the_width(bits: u64) {
   }
 }
 
-// Advancing a word that was right for the rest of the text makes its first `count` rows right for
+// Advancing a limb that was right for the rest of the text makes its first `count` rows right for
 // all of it. The mask only has to be right as far as the last row has bits.
 proof fn rows_are_advanced<T>(
-  previous_word: [u64],
+  previous_limb: [u64],
   was: [u64],
   now: [u64],
   mask: u64,
-  word: Int,
+  limb: Int,
   count: Int,
   pattern: [T],
   text: [T],
   equal: pure fn(T, T) -> Bool,
 ) {
-  require 0 <= count <= now.size and previous_word.size == was.size == now.size
-  require was.size > 0 and text.size > 0 and 0 <= word * bits_per_word <= pattern.size
-  require carries_into(previous_word, word, pattern, text, equal)
-  require is_block(was, word, pattern, text[1..], equal)
+  require 0 <= count <= now.size and previous_limb.size == was.size == now.size
+  require was.size > 0 and text.size > 0 and 0 <= limb * bits_per_limb <= pattern.size
+  require carries_into(previous_limb, limb, pattern, text, equal)
+  require is_block(was, limb, pattern, text[1..], equal)
   require is_mask(
     mask,
     was[was.size - 1].bit_width(),
-    pattern[..pattern.size - word * bits_per_word],
+    pattern[..pattern.size - limb * bits_per_limb],
     text[0],
     equal,
   )
-  require every errors in 0..now.size { is_advanced(errors, previous_word, was, now, mask) }
+  require every errors in 0..now.size { is_advanced(errors, previous_limb, was, now, mask) }
   decreases count
-  claim every errors in 0..count { is_row(now[errors], word, errors, pattern, text, equal) }
+  claim every errors in 0..count { is_row(now[errors], limb, errors, pattern, text, equal) }
 
   if count == 0 { return }
   last = count - 1
-  rows_are_advanced(previous_word, was, now, mask, word, last, pattern, text, equal)
+  rows_are_advanced(previous_limb, was, now, mask, limb, last, pattern, text, equal)
   bits_are_within_the_width(was[was.size - 1])
-  lowest = word * bits_per_word
+  lowest = limb * bits_per_limb
   prove every bit in 0..64 {
     if has_bit(was[last], bit) {
       has_bit(mask, bit) == is_match(pattern, lowest + bit, text[0], equal)
@@ -181,6 +181,6 @@ proof fn rows_are_advanced<T>(
   prove every bit in 0..64 {
     has_bit(now[last], bit) == (tail_errors(pattern, lowest + bit, text, equal) <= last)
   } by {
-    bit_of_next_row(was[last], mask, with_an_error, previous_word[last], bit)
+    bit_of_next_row(was[last], mask, with_an_error, previous_limb[last], bit)
   }
 }
