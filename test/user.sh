@@ -84,9 +84,12 @@ release_example() {
 }
 
 release_example 1
-test "$(out/main)" = "and then the dog sits on the red mat
-moved by 9
-moved by 9"
+test "$(out/main)" = "Hunk 0 moved by 9.
+Hunk 1 moved by 9.
+Merged: and then the dog sits on the red mat
+Hunk 0 wants dog, but they wrote cow.
+Hunk 1 moved by 0.
+This one has to be merged by hand."
 
 release_example 2
 test "$(out/main)" = "Go buy oat milk
